@@ -1,0 +1,28 @@
+// The stored data, and the rules that every change to it has to pass.
+import server/saved_state { Tx }
+import server/store
+import ./digits { Number }
+
+pub const max_test_numbers = 10_000
+
+pub type Label = Text where it.char_count() <= 100, "must be at most 100 characters"
+
+pub type State { pub test_numbers: store.Table<Number, Label> = store.Table() }
+pub State is store.Tables
+
+pub const database = saved_state.Database<State>.new()
+
+pub State is saved_state.Stored {
+  keeps_members = true
+
+  fn rules(_before: State, after: State, edit tx: Tx) {
+    // A new table won't compile until it's listed here.
+    State { test_numbers } = after
+
+    tx.guard_rule(
+      "there are at most 10,000 test numbers",
+      test_numbers.size() <= max_test_numbers,
+      message: "There can be at most 10,000 test numbers.",
+    )
+  }
+}

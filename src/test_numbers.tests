@@ -1,0 +1,20 @@
+import server/scenarios { anonymous, kill, start, stored_rows }
+import ./scenes { log_in, with_server }
+
+with scenarios
+
+const path = "/api/test-numbers"
+
+test "test numbers are added all together or not at all, and survive a crash" {
+  with_server(() => {
+    owner = log_in("owner")
+    expect owner.post(path, `{"numbers":[{"number":"911","label":"Emergency"}]}`).status() == 204
+    expect owner.post(path, `{"numbers":[{"number":"112"},{"number":"911"}]}`).status() == 409
+    expect owner.post(path, `{"numbers":[{"number":"112"},{"number":"+1"}]}`).status() == 400
+    expect anonymous().post(path, `{"numbers":[{"number":"112"}]}`).status() == 401
+
+    kill()
+    start([])
+    expect stored_rows("test_numbers").size == 1
+  })
+}
