@@ -2,10 +2,9 @@
 import server/saved_state { Tx }
 import server/store
 import ./digits { Number }
+import ./impact { Label }
 
 pub const max_test_numbers = 10_000
-
-pub type Label = Text where it.char_count() <= 100, "must be at most 100 characters"
 
 pub type State { pub test_numbers: store.Table<Number, Label> = store.Table() }
 pub State is store.Tables

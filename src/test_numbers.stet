@@ -3,16 +3,15 @@ import error
 import json { Json }
 import server/http { Request, Response, SignedIn }
 import server/verbs { Verbs }
-import ./digits { Number }
-import ./state { database, Label }
+import ./impact { TestNumber }
+import ./state { database }
 
 pub fn add_routes(edit router: http.Router<Text>) { router.write("POST /api/test-numbers", add) }
 
-data Entry is Json { number: Number, label: Label = "" }
-data Entries is Json { numbers: List<Entry> }
+data TestNumbers is Json { numbers: List<TestNumber> }
 
 // Adds all of the numbers, or none of them.
-fn add(caller: SignedIn<Text>, request: Request, new: Entries) -> Response {
+fn add(caller: SignedIn<Text>, request: Request, new: TestNumbers) -> Response {
   database.write(request, caller, (state, _) => {
     for index, entry in new.numbers {
       if state.test_numbers.has(entry.number) {

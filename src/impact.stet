@@ -1,0 +1,58 @@
+// Which test numbers one dial plan would treat differently from another.
+import json { Json }
+import ./digits { Number }
+import ./routing { route, Route, Rule }
+
+pub type Label = Text where it.char_count() <= 100, "must be at most 100 characters"
+
+pub data TestNumber is Json { number: Number, label: Label = "" }
+
+// `before` or `after` is none if the number is unrouted there.
+pub data Change { tested: TestNumber, before: Route?, after: Route? }
+
+// Keeps the order of `numbers`.
+pub fn changes(base: [Rule], proposed: [Rule], numbers: [TestNumber]) -> List<Change> {
+  claim result.map(change => change.tested) == numbers.filter(tested => {
+    differs(route(base, tested.number), route(proposed, tested.number))
+  })
+
+  claim every change in result {
+    change.before == route(base, change.tested.number)
+      and change.after == route(proposed, change.tested.number)
+  }
+
+  var found = List<Change>()
+  for tested in numbers {
+    (before, after) = (route(base, tested.number), route(proposed, tested.number))
+    if not is_same_call(before, after) { found.push(Change { tested, before, after }) }
+  }
+
+  found
+}
+
+// Which rule matched doesn't count, since the call is the same either way.
+fn is_same_call(before: Route?, after: Route?) -> Bool {
+  match (before, after) {
+    (some(a), some(b)) => a.destination == b.destination and a.digits == b.digits
+    (none, none) => true
+    else => false
+  }
+}
+
+spec fn differs(before: Route?, after: Route?) -> Bool {
+  before?.destination != after?.destination or before?.digits != after?.digits
+}
+
+// A number that isn't on the list is never sent anywhere new, or with other digits.
+pub proof fn unlisted_numbers_are_safe(
+  base: [Rule],
+  proposed: [Rule],
+  numbers: [TestNumber],
+  tested: TestNumber,
+) {
+  require numbers.has(tested)
+  claim if changes(base, proposed, numbers).all(change => change.tested != tested) {
+    route(base, tested.number)?.destination == route(proposed, tested.number)?.destination
+      and route(base, tested.number)?.digits == route(proposed, tested.number)?.digits
+  }
+}
