@@ -1,6 +1,7 @@
 // Starts the Dial Plan Review Desk. README.md lists its settings, and NOTES.md its rules.
 
 import cores
+import error
 import settings
 import system
 import server/auth
@@ -9,6 +10,8 @@ import server/http
 import server/members
 import server/saved_state
 import ./accounts
+import ./desk_page
+import ./layout
 import ./state { database }
 import ./test_numbers
 
@@ -16,12 +19,24 @@ const member_options = members.Options { names: :confirmed_emails, token_transpo
 
 fn add_routes(edit router: http.Router<Text>) {
   accounts.add_routes(edit router)
+  desk_page.add_routes(edit router)
   test_numbers.add_routes(edit router)
   router.health("/healthz", () => true)
 }
 
 fn sign_in(request: http.SignInRequest) -> auth.SignIn<Text> {
   members.identify_caller(request, database.members())
+}
+
+// Programs call /api and get JSON. Everything else is for people, who get a page.
+fn error_response(request: http.Request, failure: error.Error) -> http.Response {
+  if request.path.starts_with("/api/") { return http.coded_errors(request, failure) }
+  if failure.status == 401 {
+    next = if request.method == "GET" { request.target() } else { "/" }
+    return accounts.sign_in_page(401, "", next)
+  }
+
+  layout.public_page(failure.status, "That didn't work", layout.notice(failure.public_message()))
 }
 
 fn main() {
@@ -40,7 +55,7 @@ fn main() {
         port,
         http_config,
         sign_in,
-        http.coded_errors,
+        error_response,
         add_routes,
         store: database.upkeep(),
       )

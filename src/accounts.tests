@@ -1,0 +1,37 @@
+import server/scenarios { anonymous }
+import ./scenes { with_server }
+
+with scenarios
+
+const credentials = "email=owner@example.com&password=owner+password"
+
+test "a visitor signs in, goes on to the page that they wanted, and signs out" {
+  with_server(() => {
+    var browser = anonymous().with_cookies()
+    action = "/login?next=%2F%3Fa%3D1"
+    asked = browser.get("/?a=1")
+    expect asked.status() == 401 and asked.body.contains(action)
+
+    wrong = browser.post(action, "email=owner@example.com&password=a+guess")
+    expect wrong.status() == 401 and wrong.contains("is wrong") and wrong.body.contains(action)
+
+    expect browser.post(action, credentials).status() == 200 and browser.path == "/?a=1"
+    expect browser.post("/logout", "").contains("Sign in")
+    expect browser.get("/").status() == 401
+  })
+}
+
+test "signing in never leads to another site" {
+  with_server(() => {
+    for next in ["https://evil.test/", "//evil.test", "/%5Cevil.test", ""] {
+      expect anonymous().post("/login?next={next}", credentials, :form).header("location") == "/"
+    }
+  })
+}
+
+test "an error is JSON under /api, and a page elsewhere" {
+  with_server(() => {
+    expect anonymous().get("/api/nothing").text_at("error") == "no_route"
+    expect anonymous().get("/nothing").header("content-type").starts_with("text/html")
+  })
+}

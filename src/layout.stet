@@ -1,0 +1,31 @@
+// What every page has around its content.
+import markup
+import server/http { Response }
+import server/page
+
+const style: Html = embed "style.html"
+
+pub fn member_page(title: Str, content: Html) -> Response {
+  sign_out: Html = `<form method="post" action="/logout"><button>Sign out</button></form>`
+  page.html(200, document(title, sign_out, content))
+}
+
+pub fn public_page(status: u16, title: Str, content: Html) -> Response {
+  page.html(status, document(title, "", content))
+}
+
+pub fn notice(text: Str) -> Html { "<p class='notice'>{text}</p>" }
+
+fn document(title: Str, menu: Html, content: Html) -> Html {
+  """
+    <!doctype html>
+    <html lang="en">
+    <meta charset="utf-8">
+    <meta name="viewport" content="width=device-width, initial-scale=1">
+    <title>{title}</title>
+    {style}
+    <header><a href="/">Dial Plan Review Desk</a>{menu}</header>
+    <main><h1>{title}</h1>{content}</main>
+    </html>
+    """
+}

@@ -1,0 +1,12 @@
+<style>
+  body { font: 16px/1.5 system-ui, sans-serif; color: #1c2430; margin: 0; }
+  header { background: #1c2430; padding: 0.6rem 1.5rem; display: flex; justify-content: space-between; align-items: center; }
+  header a { color: #fff; font-weight: 600; text-decoration: none; }
+  main { max-width: 68rem; margin: 0 auto; padding: 0.5rem 1.5rem 3rem; overflow-wrap: anywhere; }
+  h2 { margin-top: 2rem; }
+  a { color: #1558b0; }
+  label { display: block; margin-bottom: 0.75rem; }
+  input { display: block; font: inherit; padding: 0.3rem; width: 20rem; max-width: 90%; }
+  button { font: inherit; padding: 0.3rem 1rem; cursor: pointer; }
+  .notice { background: #fff4d6; border-left: 4px solid #d99a00; padding: 0.6rem 1rem; }
+</style>
