@@ -47,6 +47,7 @@ pub fn sign_in_page(status: u16, notice: Html, next: Str) -> Response {
         <label>Password <input name="password" type="password" autocomplete="current-password" required></label>
         <button>Sign in</button>
       </form>
+      <p><a href="/forgot">Forgot your password?</a></p>
       """,
   )
 }

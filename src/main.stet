@@ -7,18 +7,25 @@ import system
 import server/auth
 import server/config
 import server/http
+import server/mail
 import server/members
 import server/saved_state
+import ./access { Role }
 import ./accounts
 import ./desk_page
 import ./layout
+import ./mail_settings { MailSettings }
+import ./passwords
+import ./people
 import ./state { database }
 import ./test_numbers
 
 const member_options = members.Options { names: :confirmed_emails, token_transport: :cookie }
 
-fn add_routes(edit router: http.Router<Text>) {
+fn add_routes(edit router: http.Router<Text>, site: MailSettings) {
   accounts.add_routes(edit router)
+  passwords.add_routes(edit router, site)
+  people.add_routes(edit router)
   desk_page.add_routes(edit router)
   test_numbers.add_routes(edit router)
   router.health("/healthz", () => true)
@@ -43,22 +50,30 @@ fn main() {
   system.private_file_modes()  // so that this machine's other users can't read what it saves
   host = settings.host("HOST") else "127.0.0.1"
   port = settings.port("PORT") else 8080
-  http_config = http.Config { max_body: 65_536, logged_params: ["id"] }
+  site = mail_settings.read()
+  http_config = http.Config {
+    max_body: 65_536,
+    logged_params: ["id"],
+    public_url: site.url,
+    staff_role: Role.owner.rank,
+  }
 
   // Check the settings first, since opening the data may upgrade it, and that can't be undone.
   http_config.validate(host)
   with saved_state.Store = database.open(saved_state.Options { members: member_options }) {
-    members.add_admin_from_env("OWNER_EMAIL", "OWNER_PASSWORD", database)
+    members.add_admin_from_env("OWNER_EMAIL", "OWNER_PASSWORD", database, Role.owner.rank)
     cores.each(config.core_count(port), _ => {
-      http.serve(
-        host,
-        port,
-        http_config,
-        sign_in,
-        error_response,
-        add_routes,
-        store: database.upkeep(),
-      )
+      with mail.Transport = mail_settings.relay() {
+        http.serve(
+          host,
+          port,
+          http_config,
+          sign_in,
+          error_response,
+          router => add_routes(edit router, site),
+          store: database.upkeep(),
+        )
+      }
     })
   }
 }

@@ -1,13 +1,54 @@
 // Helpers for the tests that run the real server on a simulated network, disk and clock.
-import server/scenarios { TestClient, anonymous, as_user }
+import json
+import server/scenarios {
+  Checkpoint, Reply, TestClient, anonymous, as_user, becomes_true, checkpoint, last_as_reply,
+  mail_relay_address,
+}
 import ./main
 
 pub fn with_server(scene: fn()) {
-  settings: List<Text> = ["OWNER_EMAIL=owner@example.com", "OWNER_PASSWORD=owner password"]
+  settings: List<Text> = [
+    "OWNER_EMAIL=owner@example.com",
+    "OWNER_PASSWORD=owner password",
+    "PUBLIC_URL=http://localhost:8090",
+    "MAIL_FROM=desk@example.com",
+    "SMTP={mail_relay_address("smtp")}",
+  ]
+
   scenarios.run(main.main, settings: settings, scene)
 }
 
+pub fn try_log_in(name: Str, password: Str) -> Reply {
+  anonymous().post("/login", "email={name}@example.com&password={password}", :form)
+}
+
 pub fn log_in(name: Str) -> TestClient {
-  reply = anonymous().post("/login", "email={name}@example.com&password={name}+password", :form)
-  as_user(name).with_login(reply)
+  as_user(name).with_login(try_log_in(name, "{name}+password"))
+}
+
+pub fn send_invitation(by: TestClient, name: Str, role: Str) -> Reply {
+  by.post(
+    "/api/people",
+    json.object().put("email", "{name}@example.com").put("role", role).finish(),
+  )
+}
+
+// Waits for a mail to this person, and returns the latest.
+pub fn await_mail(since: Checkpoint, name: Str) -> Reply {
+  expect becomes_true(15m, () => not since.outgoing_calls("MAIL {name}@example.com").is_empty())
+  last_as_reply(since.outgoing_calls("MAIL {name}@example.com"))
+}
+
+pub fn mailed_code(since: Checkpoint, name: Str) -> Text {
+  (_, code) = await_mail(since, name).body.cut_text("http://localhost:8090/password?code=")
+  (code else panic("the mail has no link")).trim()
+}
+
+// Has the owner invite someone, who then chooses a password and signs in.
+pub fn join(name: Str, role: Str) -> TestClient {
+  since = checkpoint()
+  expect send_invitation(log_in("owner"), name, role).status() == 201
+  form = "code={mailed_code(since, name)}&password={name}+password"
+  expect anonymous().post("/password", form, :form).status() == 303
+  log_in(name)
 }

@@ -1,0 +1,34 @@
+// Who may do what. Everyone who is signed in may read the plan, its test numbers and proposals.
+// The owner is the server's only staff, and just manages people (people.stet).
+import error
+import json { Json }
+
+// `rank` is the number that server/members saves, so don't change it. A higher rank doesn't include
+// the lower ones here, since proposing and deciding are meant for different people.
+pub table Role  | rank: Int {
+  reviewer      | 1
+  administrator | 2
+  owner         | 3
+}
+
+pub Role is Json
+
+pub fn role_of(rank: Int) -> Role? { Role.all.first_where(role => role.rank == rank) }
+
+pub type Action = add_test_numbers
+
+table is_allowed(role: Role, action: Action) -> Bool {
+  :administrator or :reviewer | :add_test_numbers => true
+  _                           | _                 => false
+}
+
+pub fn may(rank: Int, action: Action) -> Bool {
+  role_of(rank) is some(role) and is_allowed(role, action)
+}
+
+// Inside a change, pass `tx.role`.
+pub fn permit(rank: Int, action: Action) {
+  if not may(rank, action) {
+    fail error.forbidden("your role doesn't allow that", code: "not_allowed")
+  }
+}

@@ -1,0 +1,22 @@
+import server/scenarios { anonymous, checkpoint }
+import ./scenes { join, mailed_code, try_log_in, with_server }
+
+with scenarios
+
+test "a mailed link replaces a forgotten password, once" {
+  with_server(() => {
+    rex = join("rex", "reviewer")
+    since = checkpoint()
+    expect anonymous().post("/forgot", "email=rex@example.com", :form).status() == 200
+    code = mailed_code(since, "rex")
+    expect anonymous().get("/password?code={code}").contains(code)
+
+    expect anonymous().post("/password", "code={code}&password=short", :form).status() == 400
+    expect anonymous().post("/password", "code={code}&password=a+new+phrase", :form).status() == 303
+    expect anonymous().post("/password", "code={code}&password=another+one", :form).status() == 403
+
+    expect rex.get("/").status() == 401
+    expect try_log_in("rex", "a+new+phrase").status() == 303
+    expect not since.was_logged(code)
+  })
+}

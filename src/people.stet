@@ -1,0 +1,30 @@
+// The owner's routes, which say who may use the desk.
+import json { Json }
+import server/http { Created, Reply, Request, Response, Staff }
+import server/members
+import server/password_reset
+import server/verbs { Verbs }
+import ./access { Role }
+import ./state { database }
+
+pub fn add_routes(edit router: http.Router<Text>) { router.write("POST /api/people", invite) }
+
+// One owner can't remove another, so only the server's settings make an owner.
+type GivenRole = Role where it is not :owner, "must be administrator or reviewer"
+
+data Invitation is Json { email: Text, role: GivenRole }
+data PersonView is Json { id: Text, email: Text, role: Role, is_active: Bool }
+
+// The person is mailed a link, by which they choose a password that the owner never sees.
+fn invite(owner: Staff<Text>, request: Request, invitation: Invitation) -> Response {
+  database.write(request, owner, (_, tx) => {
+    member = password_reset.invite(edit tx, invitation.email, members.as_staff(owner), database)
+    members.set_role(edit tx, member.id, invitation.role.rank, members.as_staff(owner), database)
+    Created(view(tx.members.get(member.id) else panic("they were just added"))).respond()
+  })
+}
+
+fn view(member: members.Member) -> PersonView {
+  role = access.role_of(member.role) else panic("a member gets a role as they're added")
+  PersonView { id: member.id, email: member.name, role, is_active: not member.disabled }
+}
