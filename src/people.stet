@@ -1,4 +1,5 @@
 // The owner's routes, which say who may use the desk.
+import error
 import json { Json }
 import server/http { Created, Reply, Request, Response, Staff }
 import server/members
@@ -7,7 +8,11 @@ import server/verbs { Verbs }
 import ./access { Role }
 import ./state { database }
 
-pub fn add_routes(edit router: http.Router<Text>) { router.write("POST /api/people", invite) }
+pub fn add_routes(edit router: http.Router<Text>) {
+  router.read("GET /api/people", list)
+  router.write("POST /api/people", invite)
+  router.write("PUT /api/people/:id", set_standing)
+}
 
 // One owner can't remove another, so only the server's settings make an owner.
 type GivenRole = Role where it is not :owner, "must be administrator or reviewer"
@@ -15,12 +20,33 @@ type GivenRole = Role where it is not :owner, "must be administrator or reviewer
 data Invitation is Json { email: Text, role: GivenRole }
 data PersonView is Json { id: Text, email: Text, role: Role, is_active: Bool }
 
+data People is Json { people: List<PersonView> }
+
+fn list(_: Staff<Text>) -> People { People { people: database.members().list().items.map(view) } }
+
 // The person is mailed a link, by which they choose a password that the owner never sees.
 fn invite(owner: Staff<Text>, request: Request, invitation: Invitation) -> Response {
   database.write(request, owner, (_, tx) => {
     member = password_reset.invite(edit tx, invitation.email, members.as_staff(owner), database)
     members.set_role(edit tx, member.id, invitation.role.rank, members.as_staff(owner), database)
     Created(view(tx.members.get(member.id) else panic("they were just added"))).respond()
+  })
+}
+
+data Standing is Json { role: GivenRole, is_active: Bool }
+
+// People are shut out and never removed, so that proposals and decisions keep their names.
+fn set_standing(owner: Staff<Text>, request: Request, id: Str, standing: Standing) -> Response {
+  database.write(request, owner, (_, tx) => {
+    _ = error.found(tx.members.get(id))
+    members.set_role(edit tx, id, standing.role.rank, members.as_staff(owner), database)
+    if standing.is_active {
+      members.enable(edit tx, id, members.as_staff(owner), database)
+    } else {
+      members.disable(edit tx, id, members.as_staff(owner), database)
+    }
+
+    http.empty(204)
   })
 }
 

@@ -52,3 +52,19 @@ pub fn join(name: Str, role: Str) -> TestClient {
   expect anonymous().post("/password", form, :form).status() == 303
   log_in(name)
 }
+
+pub fn id_of(name: Str) -> Text {
+  people = log_in("owner").get("/api/people")
+  for i in 0..people.int_at("people.size") {
+    if people.text_at("people.{i}.email") == "{name}@example.com" {
+      return people.text_at("people.{i}.id")
+    }
+  }
+
+  panic("nobody has that name")
+}
+
+pub fn change_standing(name: Str, role: Str, is_active: Bool = true) -> Reply {
+  body = json.object().put("role", role).put("is_active", is_active).finish()
+  log_in("owner").put("/api/people/{id_of(name)}", body)
+}
