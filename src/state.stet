@@ -1,8 +1,9 @@
 // The stored data, and the rules that every change to it has to pass.
 import server/saved_state { Tx }
 import server/store
+import ./access { Role }
 import ./digits { Number }
-import ./impact { Label }
+import ./impact { Label, TestNumber }
 
 pub const max_test_numbers = 10_000
 
@@ -11,13 +12,24 @@ pub State is store.Tables
 
 pub const database = saved_state.Database<State>.new()
 
+// In the order of their digits, as text.
+pub fn State.all_test_numbers(self) -> List<TestNumber> {
+  @test_numbers.all().to_list().map(((number, label)) => TestNumber { number, label })
+}
+
 pub State is saved_state.Stored {
   keeps_members = true
   keeps_jobs = true
 
-  fn rules(_before: State, after: State, edit tx: Tx) {
+  fn rules(before: State, after: State, edit tx: Tx) {
     // A new table won't compile until it's listed here.
     State { test_numbers } = after
+
+    kept_test_numbers = tx.keeps_rule(
+      "only a reviewer removes a test number",
+      test_numbers.all_old_rows(before.test_numbers, _ => tx.role == Role.reviewer.rank),
+    )
+    proved require kept_test_numbers
 
     tx.guard_rule(
       "there are at most 10,000 test numbers",

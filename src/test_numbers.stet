@@ -4,12 +4,24 @@ import json { Json }
 import server/http { Request, Response, SignedIn }
 import server/verbs { Verbs }
 import ./access
+import ./digits { Number }
 import ./impact { TestNumber }
 import ./state { database }
 
-pub fn add_routes(edit router: http.Router<Text>) { router.write("POST /api/test-numbers", add) }
+pub fn add_routes(edit router: http.Router<Text>) {
+  router.read("GET /api/test-numbers", list)
+  router.with(
+    http.Options { max_body: 2_000_000 },
+    group => group.write("POST /api/test-numbers", add),
+  )
+  router.write("DELETE /api/test-numbers/:number", remove)
+}
 
 data TestNumbers is Json { numbers: List<TestNumber> }
+
+fn list(_: SignedIn<Text>, request: Request) -> TestNumbers {
+  database.read(request, state => TestNumbers { numbers: state.all_test_numbers() })
+}
 
 // Adds all of the numbers, or none of them.
 fn add(caller: SignedIn<Text>, request: Request, new: TestNumbers) -> Response {
@@ -23,6 +35,15 @@ fn add(caller: SignedIn<Text>, request: Request, new: TestNumbers) -> Response {
       state.test_numbers.insert(entry.number, entry.label)
     }
 
+    http.empty(204)
+  })
+}
+
+fn remove(caller: SignedIn<Text>, request: Request, number: Number) -> Response {
+  database.write(request, caller, (state, tx) => {
+    access.permit(tx.role, :remove_test_number)
+    if not state.test_numbers.has(number) { fail error.not_found() }
+    state.test_numbers.remove(number)
     http.empty(204)
   })
 }

@@ -1,4 +1,4 @@
-import server/scenarios { anonymous, kill, start, stored_rows }
+import server/scenarios { anonymous, kill, start }
 import ./scenes { join, log_in, with_server }
 
 with scenarios
@@ -16,6 +16,17 @@ test "test numbers are added all together or not at all, and survive a crash" {
 
     kill()
     start([])
-    expect stored_rows("test_numbers").size == 1
+    expect ada.get(path).body == `{"numbers":[{"number":"911","label":"Emergency"}]}`
+  })
+}
+
+test "only a reviewer removes a test number" {
+  with_server(() => {
+    (ada, rex) = (join("ada", "administrator"), join("rex", "reviewer"))
+    expect rex.post(path, `{"numbers":[{"number":"011"},{"number":"11"}]}`).status() == 204
+    expect ada.delete("{path}/011").status() == 403
+    expect rex.delete("{path}/011").status() == 204
+    expect rex.delete("{path}/011").status() == 404
+    expect ada.get(path).json_at("numbers") == `[{"number":"11","label":""}]`
   })
 }

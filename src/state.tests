@@ -1,0 +1,26 @@
+// These tests break each rule in `State.rules` on purpose. The routes never do, so nothing else
+// would notice if a rule were weakened or removed.
+
+// Returns whether the rules let Rex, in this role, make this edit.
+fn is_allowed(before: State, role: Role, make_edit: fn(edit State)) -> Bool {
+  var after = copy before, tx = saved_state.fake_tx("rex", Moment.epoch(), role.rank)
+  make_edit(edit after)
+  saved_state.run_rules(before, after, edit tx)
+  tx.broken_rule is none
+}
+
+fn add_test_numbers(edit state: State, count: Int) {
+  for n in 0..count { state.test_numbers.put("{n}", "") }
+}
+
+test "only a reviewer removes a test number" {
+  var state = State {}
+  add_test_numbers(edit state, 1)
+  role = each(Role.all)
+  expect is_allowed(state, role, after => after.test_numbers.remove("0")) == (role is :reviewer)
+}
+
+test "there are at most 10,000 test numbers" {
+  expect is_allowed(State {}, :reviewer, after => add_test_numbers(edit after, 10_000))
+  expect not is_allowed(State {}, :reviewer, after => add_test_numbers(edit after, 10_001))
+}
