@@ -68,3 +68,40 @@ pub fn change_standing(name: Str, role: Str, is_active: Bool = true) -> Reply {
   body = json.object().put("role", role).put("is_active", is_active).finish()
   log_in("owner").put("/api/people/{id_of(name)}", body)
 }
+
+// Stores four test numbers, and returns Ada the administrator and Rex the reviewer.
+pub fn open_desk() -> (TestClient, TestClient) {
+  (ada, rex) = (join("ada", "administrator"), join("rex", "reviewer"))
+  numbers = """
+    \{"numbers":[
+      \{"number":"911","label":"Emergency"},
+      \{"number":"200","label":"Front desk"},
+      \{"number":"011442079460000","label":"London branch"},
+      \{"number":"5","label":"Nowhere"}
+    ]}
+    """
+
+  expect ada.post("/api/test-numbers", numbers).status() == 204
+  (ada, rex)
+}
+
+pub const first_edits: Text =
+  `{"op":"insert","rule":{"name":"emergency","pattern":"911","destination":{"trunk":"psap"}}},`
+    + `{"op":"insert","rule":{"name":"office","pattern":"NXX","destination":{"extension":"100"}}},`
+    + `{"op":"insert","rule":{"name":"uk","pattern":"01144XXXXXXXXXX","strip":3,"prepend":"00",`
+    + `"destination":{"trunk":"world"}}}`
+
+// `edits` is JSON objects, with commas between them.
+pub fn try_submit(by: TestClient, base: Int, edits: Str, title: Str = "Tidy up") -> Reply {
+  by.post("/api/proposals", "\{\"title\":{json.quote(title)},\"base\":{base},\"edits\":[{edits}]}")
+}
+
+// Returns the new proposal's id.
+pub fn submit(by: TestClient, base: Int, edits: Str, title: Str = "Tidy up") -> Text {
+  try_submit(by, base, edits, title).text_at("id")
+}
+
+pub fn changed_numbers(by: TestClient, id: Str) -> List<Text> {
+  shown = by.get("/api/proposals/{id}")
+  List.filled_by(shown.int_at("changes.size"), i => shown.text_at("changes.{i}.number"))
+}

@@ -4,10 +4,18 @@ import server/store
 import ./access { Role }
 import ./digits { Number }
 import ./impact { Label, TestNumber }
+import ./proposal { Proposal, RevisionNumber }
+import ./routing { Rule }
 
 pub const max_test_numbers = 10_000
 
-pub type State { pub test_numbers: store.Table<Number, Label> = store.Table() }
+pub type State {
+  pub test_numbers: store.Table<Number, Label> = store.Table(),
+  pub proposals: store.Table<Text, Proposal> = store.Table(),
+  // The id of the proposal that became each revision, from 1 on.
+  pub revisions: store.Table<Int, Text> = store.Table(),
+}
+
 pub State is store.Tables
 
 pub const database = saved_state.Database<State>.new()
@@ -17,13 +25,28 @@ pub fn State.all_test_numbers(self) -> List<TestNumber> {
   @test_numbers.all().to_list().map(((number, label)) => TestNumber { number, label })
 }
 
+// Returns none if there's no such revision.
+pub fn State.rules_at(self, revision: RevisionNumber) -> List<Rule>? {
+  if revision == 0 { return List<Rule>() }
+  id = try @revisions.get(revision)
+  (@proposals.get(id) else panic("a revision's proposal is never removed")).rules
+}
+
 pub State is saved_state.Stored {
   keeps_members = true
   keeps_jobs = true
 
   fn rules(before: State, after: State, edit tx: Tx) {
     // A new table won't compile until it's listed here.
-    State { test_numbers } = after
+    State { test_numbers, proposals, revisions: _ } = after
+
+    kept_authorship = tx.keeps_rule(
+      "a proposal is made by an administrator, in their own name",
+      proposals.all_changes(before.proposals, (_, earlier, later) => {
+        earlier is not none or tx.role == Role.administrator.rank and later?.author == tx.user_id
+      }),
+    )
+    proved require kept_authorship
 
     kept_test_numbers = tx.keeps_rule(
       "only a reviewer removes a test number",

@@ -1,5 +1,7 @@
 // These tests break each rule in `State.rules` on purpose. The routes never do, so nothing else
 // would notice if a rule were weakened or removed.
+import ./edits
+import ./samples
 
 // Returns whether the rules let Rex, in this role, make this edit.
 fn is_allowed(before: State, role: Role, make_edit: fn(edit State)) -> Bool {
@@ -23,4 +25,22 @@ test "only a reviewer removes a test number" {
 test "there are at most 10,000 test numbers" {
   expect is_allowed(State {}, :reviewer, after => add_test_numbers(edit after, 10_000))
   expect not is_allowed(State {}, :reviewer, after => add_test_numbers(edit after, 10_001))
+}
+
+fn proposal_by(author: Str, base: RevisionNumber = 0) -> Proposal {
+  rule = samples.trunk_rule("emergency", "911", "psap")
+  Proposal {
+    title: "Add 911",
+    author,
+    created_at: Moment.epoch(),
+    edits: [:insert(edits.Insertion { rule })],
+    base,
+    rules: [rule],
+  }
+}
+
+test "a proposal is made by an administrator, in their own name" {
+  (role, author) = (each(Role.all), each("rex", "ada"))
+  expect is_allowed(State {}, role, after => after.proposals.put("p", proposal_by(author)))
+    == (role is :administrator and author == "rex")
 }

@@ -1,0 +1,81 @@
+// The routes by which a program makes a proposal, and reads one.
+import error
+import json { Json }
+import server/http { Created, Reply, Request, Response, SignedIn }
+import server/verbs { Verbs }
+import ./access
+import ./digits { Number }
+import ./edits { Edit }
+import ./impact { Label }
+import ./proposal { Edits, Proposal, RevisionNumber, Title }
+import ./review
+import ./routing { Route, Rule }
+import ./state { database }
+
+pub fn add_routes(edit router: http.Router<Text>) {
+  router.with(
+    http.Options { max_body: 2_000_000 },
+    group => group.write("POST /api/proposals", propose),
+  )
+  router.read("GET /api/proposals/:id", show)
+}
+
+data NewProposal is Json { title: Title, base: RevisionNumber, edits: Edits }
+data Proposed is Json { id: Text }
+
+fn propose(caller: SignedIn<Text>, request: Request, new: NewProposal) -> Response {
+  database.write(request, caller, (state, tx) => {
+    access.permit(tx.role, :propose)
+    base_rules = error.check_field("base", state.rules_at(new.base), "isn't a revision")
+    rules = edits.apply(base_rules, new.edits) catch misfit {
+      fail error.bad_request(
+        "edits[{misfit.index}]: {misfit.problem.explanation}",
+        code: "bad_edit",
+      )
+    }
+
+    id = tx.new_id()
+    state.proposals.insert(id, Proposal {
+      title: new.title,
+      author: tx.user_id,
+      created_at: tx.now,
+      edits: new.edits,
+      base: new.base,
+      rules,
+    })
+
+    Created(Proposed { id }).respond()
+  })
+}
+
+data ProposalView is Json {
+  id: Text,
+  title: Text,
+  base: Int,
+  edits: List<Edit>,
+  rules: List<Rule>,
+  changes: List<ChangeView>,
+}
+
+// A null route means that the number is unrouted.
+data ChangeView { number: Number, label: Label, before: Route?, after: Route? }
+ChangeView is Json { writes_null = true }
+
+fn show(_: SignedIn<Text>, request: Request, id: Str) -> ProposalView {
+  database.read(request, state => {
+    found = review.of(state, id)
+    ProposalView {
+      id,
+      title: found.proposal.title,
+      base: found.proposal.base,
+      edits: found.proposal.edits,
+      rules: found.proposal.rules,
+      changes: found.changes.map(change => ChangeView {
+        number: change.tested.number,
+        label: change.tested.label,
+        before: change.before,
+        after: change.after,
+      }),
+    }
+  })
+}

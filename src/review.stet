@@ -1,0 +1,15 @@
+// What a reviewer needs to judge a proposal. Its page, its download and its JSON all show this.
+import error
+import ./impact { Change }
+import ./proposal { Proposal }
+import ./state { State }
+
+pub data Review { id: Text, proposal: Proposal, changes: List<Change> }
+
+// The list is worked out on each read, so it always covers the test numbers that are stored now.
+pub fn of(state: State, id: Str) -> Review {
+  proposal = error.found(state.proposals.get(id))
+  base_rules = state.rules_at(proposal.base) else panic("a proposal's base is a revision")
+  changes = impact.changes(base_rules, proposal.rules, state.all_test_numbers())
+  Review { id, proposal, changes }
+}
