@@ -1,6 +1,8 @@
-// What every page has around its content.
+// What the pages share.
 import markup
+import time
 import server/http { Response }
+import server/members { Members }
 import server/page
 
 const style: Html = embed "style.html"
@@ -15,6 +17,13 @@ pub fn public_page(status: u16, title: Str, content: Html) -> Response {
 }
 
 pub fn notice(text: Str) -> Html { "<p class='notice'>{text}</p>" }
+
+pub fn person(people: Members, id: Str) -> Text {
+  (people.get(id) else panic("members are never removed")).name
+}
+
+// As in 2027-03-01 09:00 UTC.
+pub fn date(moment: Moment) -> Text { "{time.format(moment)[..16].replace("T", " ")} UTC" }
 
 fn document(title: Str, menu: Html, content: Html) -> Html {
   """

@@ -17,6 +17,7 @@ import ./layout
 import ./mail_settings { MailSettings }
 import ./passwords
 import ./people
+import ./proposal_page
 import ./proposals
 import ./state { database }
 import ./test_numbers
@@ -28,6 +29,7 @@ fn add_routes(edit router: http.Router<Text>, site: MailSettings) {
   passwords.add_routes(edit router, site)
   people.add_routes(edit router)
   desk_page.add_routes(edit router)
+  proposal_page.add_routes(edit router)
   proposals.add_routes(edit router)
   test_numbers.add_routes(edit router)
   router.health("/healthz", () => true)

@@ -2,14 +2,21 @@
 import error
 import ./impact { Change }
 import ./proposal { Proposal }
+import ./routing { Rule }
 import ./state { State }
 
-pub data Review { id: Text, proposal: Proposal, changes: List<Change> }
+pub data Review {
+  id: Text,
+  proposal: Proposal,
+  base_rules: List<Rule>,
+  tested_count: Int,
+  changes: List<Change>,
+}
 
 // The list is worked out on each read, so it always covers the test numbers that are stored now.
 pub fn of(state: State, id: Str) -> Review {
   proposal = error.found(state.proposals.get(id))
   base_rules = state.rules_at(proposal.base) else panic("a proposal's base is a revision")
   changes = impact.changes(base_rules, proposal.rules, state.all_test_numbers())
-  Review { id, proposal, changes }
+  Review { id, proposal, base_rules, tested_count: state.test_numbers.size(), changes }
 }

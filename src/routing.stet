@@ -14,6 +14,13 @@ fn is_name_byte(byte: u8) -> Bool {
 
 pub type Destination = trunk(Name) | extension(Number)
 
+pub fn Destination.describe(self) -> Text {
+  match self {
+    :trunk(name) => "trunk {name}"
+    :extension(number) => "extension {number}"
+  }
+}
+
 pub type StripCount = Int where 0 <= it <= max_digits
 
 // A rule rewrites a number by dropping its first `strip` digits, and putting `prepend` in front.

@@ -8,5 +8,10 @@
   label { display: block; margin-bottom: 0.75rem; }
   input { display: block; font: inherit; padding: 0.3rem; width: 20rem; max-width: 90%; }
   button { font: inherit; padding: 0.3rem 1rem; cursor: pointer; }
+  table { border-collapse: collapse; width: 100%; }
+  th, td { text-align: left; vertical-align: top; padding: 0.35rem 0.75rem 0.35rem 0; border-bottom: 1px solid #d8dde5; }
+  code { font-size: 1.1em; }
+  small { display: block; color: #5b6675; }
+  .unrouted { color: #b3261e; }
   .notice { background: #fff4d6; border-left: 4px solid #d99a00; padding: 0.6rem 1rem; }
 </style>

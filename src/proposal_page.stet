@@ -1,0 +1,116 @@
+// A proposal's page.
+import markup
+import server/http { Request, Response, SignedIn }
+import server/members { Members }
+import server/verbs { Verbs }
+import ./edits { Edit, Revised }
+import ./impact { Change }
+import ./layout
+import ./review { Review }
+import ./routing { Name, Route, Rule }
+import ./state { database }
+
+pub fn add_routes(edit router: http.Router<Text>) { router.read("GET /proposals/:id", show) }
+
+fn show(_: SignedIn<Text>, request: Request, id: Str) -> Response {
+  shown = database.read(request, state => review.of(state, id))
+
+  // This comes second, so that it has everyone whom the proposal names.
+  render(shown, database.members())
+}
+
+fn render(shown: Review, people: Members) -> Response {
+  edit_items = shown.proposal.edits.map<Html>(each_edit => "<li>{describe(each_edit)}</li>")
+  layout.member_page(shown.proposal.title, """
+    <p>Proposed by {layout.person(people, shown.proposal.author)} on {layout.date(shown.proposal.created_at)},
+    and judged against revision {shown.proposal.base}.</p>
+    <h2>Test numbers that would change</h2>
+    {changes_section(shown)}
+    <h2>Edits</h2>
+    <ol>{edit_items}</ol>
+    <h2>Proposed plan</h2>
+    {rules_table(shown.proposal.rules)}
+    <h2>Revision {shown.proposal.base}</h2>
+    {rules_table(shown.base_rules)}
+    """)
+}
+
+fn changes_section(shown: Review) -> Html {
+  // An empty list would otherwise look like good news.
+  if shown.tested_count == 0 {
+    return layout.notice("No test numbers are stored, so nothing was checked.")
+  }
+
+  summary: Html = "<p>{shown.changes.size} of {shown.tested_count.with_noun("test number", "test numbers")} would change.</p>"
+  if shown.changes.is_empty() { return summary }
+  """
+    {summary}
+    <table>
+      <tr><th>Number</th><th>Label</th><th>Before</th><th>After</th></tr>
+      {shown.changes.map(change_row)}
+    </table>
+    """
+}
+
+fn change_row(change: Change) -> Html {
+  """
+    <tr><th scope="row"><code>{change.tested.number}</code></th><td>{change.tested.label}</td>
+    <td>{route_cell(change.before)}</td><td>{route_cell(change.after)}</td></tr>
+    """
+}
+
+fn route_cell(route: Route?) -> Html {
+  found = route else return "<strong class='unrouted'>unrouted</strong>"
+  sent: Html = if found.digits.is_empty() {
+    "with no digits"
+  } else {
+    "as <code>{found.digits}</code>"
+  }
+
+  "{found.destination.describe()} {sent} <small>by rule {found.rule}</small>"
+}
+
+fn rules_table(rules: [Rule]) -> Html {
+  if rules.is_empty() { return "<p>It has no rules.</p>" }
+  var rows = List<Html>()
+  for index, rule in rules {
+    rows.push("""
+      <tr><td>{index + 1}</td><td>{rule.name}</td><td><code>{rule.pattern.text()}</code></td>
+      <td>{rule.strip}</td><td><code>{rule.prepend}</code></td><td>{rule.destination.describe()}</td></tr>
+      """)
+  }
+
+  """
+    <table>
+      <tr><th>Order</th><th>Rule</th><th>Pattern</th><th>Strip</th><th>Prepend</th><th>Destination</th></tr>
+      {rows}
+    </table>
+    """
+}
+
+fn describe(wanted: Edit) -> Text {
+  action = match wanted {
+    :insert(insertion) => "Insert {insertion.rule.name} {describe_place(insertion.before)}"
+    :remove(removal) => "Remove {removal.name}"
+    :move(move) => "Move {move.name} to go {describe_place(move.before)}"
+    :change(revised) => "Change {revised.name}: {describe_parts(revised)}"
+  }
+
+  "{action}."
+}
+
+fn describe_place(before: Name?) -> Text {
+  if before is some(name) { "before {name}" } else { "last" }
+}
+
+fn describe_parts(revised: Revised) -> Text {
+  var parts = List<Text>()
+  if revised.pattern is some(pattern) { parts.push("match {pattern}") }
+  if revised.strip is some(count) { parts.push("strip {count}") }
+  if revised.prepend is some(digits) {
+    parts.push(if digits.is_empty() { "prepend nothing" } else { "prepend {digits}" })
+  }
+
+  if revised.destination is some(destination) { parts.push("send to {destination.describe()}") }
+  if parts.is_empty() { "nothing" } else { parts.join(", ") }
+}

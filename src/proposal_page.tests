@@ -1,0 +1,40 @@
+import server/scenarios { anonymous }
+import ./scenes { first_edits, join, open_desk, submit, with_server }
+
+with scenarios
+
+test "the page shows each changed number before and after, and no other" {
+  with_server(() => {
+    (ada, rex) = open_desk()
+    path = "/proposals/{submit(ada, 0, first_edits)}"
+    page = rex.get(path).body
+    expect page.contains("Proposed by ada@example.com") and page.contains("3 of 4 test numbers")
+    expect page.contains("London branch") and not page.contains("Nowhere")
+    expect page.contains("unrouted</strong></td><td>trunk world as <code>00442079460000</code>")
+    expect anonymous().get(path).status() == 401
+  })
+}
+
+test "the page describes each kind of edit" {
+  with_server(() => {
+    ada = join("ada", "administrator")
+    more = `,{"op":"move","name":"office","before":"emergency"},{"op":"remove","name":"uk"},`
+      + `{"op":"change","name":"office","pattern":"2XX","strip":1,"prepend":"","destination":{"trunk":"pbx"}}`
+    page = ada.get("/proposals/{submit(ada, 0, first_edits + more)}").body
+    expect page.contains("Insert uk last.") and page.contains("Remove uk.")
+    expect page.contains("Move office to go before emergency.")
+    expect page.contains("Change office: match 2XX, strip 1, prepend nothing, send to trunk pbx.")
+    expect page.contains("No test numbers are stored")
+  })
+}
+
+test "titles and labels can't add markup to the page" {
+  with_server(() => {
+    ada = join("ada", "administrator")
+    _ = ada.post("/api/test-numbers", `{"numbers":[{"number":"911","label":"<u>label"}]}`)
+    page = ada.get("/proposals/{submit(ada, 0, first_edits, "<u>title")}").body
+    expect page.contains("&lt;u&gt;label")
+      and page.contains("&lt;u&gt;title")
+      and not page.contains("<u>")
+  })
+}
