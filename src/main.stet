@@ -12,6 +12,7 @@ import server/members
 import server/saved_state
 import ./access { Role }
 import ./accounts
+import ./changes_sheet
 import ./desk_page
 import ./layout
 import ./mail_settings { MailSettings }
@@ -30,6 +31,7 @@ fn add_routes(edit router: http.Router<Text>, site: MailSettings) {
   people.add_routes(edit router)
   desk_page.add_routes(edit router)
   proposal_page.add_routes(edit router)
+  changes_sheet.add_routes(edit router)
   proposals.add_routes(edit router)
   test_numbers.add_routes(edit router)
   router.health("/healthz", () => true)

@@ -45,6 +45,7 @@ fn changes_section(shown: Review) -> Html {
   if shown.changes.is_empty() { return summary }
   """
     {summary}
+    <p><a href="/proposals/{shown.id}/changes.csv">Download this list as CSV</a></p>
     <table>
       <tr><th>Number</th><th>Label</th><th>Before</th><th>After</th></tr>
       {shown.changes.map(change_row)}
