@@ -13,6 +13,7 @@ import server/saved_state
 import ./access { Role }
 import ./accounts
 import ./changes_sheet
+import ./decisions
 import ./desk_page
 import ./layout
 import ./mail_settings { MailSettings }
@@ -32,6 +33,7 @@ fn add_routes(edit router: http.Router<Text>, site: MailSettings) {
   desk_page.add_routes(edit router)
   proposal_page.add_routes(edit router)
   changes_sheet.add_routes(edit router)
+  decisions.add_routes(edit router)
   proposals.add_routes(edit router)
   test_numbers.add_routes(edit router)
   router.health("/healthz", () => true)

@@ -7,7 +7,7 @@ import ./access
 import ./digits { Number }
 import ./edits { Edit }
 import ./impact { Label }
-import ./proposal { Edits, Proposal, RevisionNumber, Title }
+import ./proposal { Edits, Proposal, RevisionNumber, Status, Title }
 import ./review
 import ./routing { Route, Rule }
 import ./state { database }
@@ -51,7 +51,9 @@ fn propose(caller: SignedIn<Text>, request: Request, new: NewProposal) -> Respon
 data ProposalView is Json {
   id: Text,
   title: Text,
+  status: Status,
   base: Int,
+  test_numbers_version: Int,
   edits: List<Edit>,
   rules: List<Rule>,
   changes: List<ChangeView>,
@@ -67,7 +69,9 @@ fn show(_: SignedIn<Text>, request: Request, id: Str) -> ProposalView {
     ProposalView {
       id,
       title: found.proposal.title,
+      status: found.status,
       base: found.proposal.base,
+      test_numbers_version: found.test_numbers_version,
       edits: found.proposal.edits,
       rules: found.proposal.rules,
       changes: found.changes.map(change => ChangeView {

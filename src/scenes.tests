@@ -105,3 +105,17 @@ pub fn changed_numbers(by: TestClient, id: Str) -> List<Text> {
   shown = by.get("/api/proposals/{id}")
   List.filled_by(shown.int_at("changes.size"), i => shown.text_at("changes.{i}.number"))
 }
+
+pub fn status_of(by: TestClient, id: Str) -> Text {
+  by.get("/api/proposals/{id}").text_at("status")
+}
+
+// The form that approves the proposal as it reads now.
+pub fn seen_by(by: TestClient, id: Str) -> Text {
+  shown = by.get("/api/proposals/{id}")
+  "base={shown.int_at("base")}&test_numbers_version={shown.int_at("test_numbers_version")}"
+}
+
+pub fn approve_as_read(by: TestClient, id: Str) -> Reply {
+  by.post("/proposals/{id}/approve", seen_by(by, id), :form)
+}

@@ -4,13 +4,14 @@ import server/store
 import ./access { Role }
 import ./digits { Number }
 import ./impact { Label, TestNumber }
-import ./proposal { Proposal, RevisionNumber }
+import ./proposal { Grounds, Proposal, RevisionNumber }
 import ./routing { Rule }
 
 pub const max_test_numbers = 10_000
 
 pub type State {
   pub test_numbers: store.Table<Number, Label> = store.Table(),
+  test_numbers_version: Int = 0,  // It goes up whenever they change.
   pub proposals: store.Table<Text, Proposal> = store.Table(),
   // The id of the proposal that became each revision, from 1 on.
   pub revisions: store.Table<Int, Text> = store.Table(),
@@ -25,6 +26,12 @@ pub fn State.all_test_numbers(self) -> List<TestNumber> {
   @test_numbers.all().to_list().map(((number, label)) => TestNumber { number, label })
 }
 
+pub fn State.current_revision(self) -> RevisionNumber { @revisions.size() }
+
+pub fn State.grounds(self) -> Grounds {
+  Grounds { revision: @current_revision(), test_numbers_version: @test_numbers_version }
+}
+
 // Returns none if there's no such revision.
 pub fn State.rules_at(self, revision: RevisionNumber) -> List<Rule>? {
   if revision == 0 { return List<Rule>() }
@@ -36,9 +43,15 @@ pub State is saved_state.Stored {
   keeps_members = true
   keeps_jobs = true
 
+  fn add_to_change(before: State, edit after: State, edit _tx: Tx) {
+    is_unchanged =
+      after.test_numbers.all_changes(before.test_numbers, (_, earlier, later) => earlier == later)
+    if not is_unchanged { after.test_numbers_version += 1 }
+  }
+
   fn rules(before: State, after: State, edit tx: Tx) {
     // A new table won't compile until it's listed here.
-    State { test_numbers, proposals, revisions: _ } = after
+    State { test_numbers, test_numbers_version: _, proposals, revisions: _ } = after
 
     kept_authorship = tx.keeps_rule(
       "a proposal is made by an administrator, in their own name",

@@ -1,0 +1,52 @@
+// Approving and rejecting proposals. These take forms, and lead back to the proposal's page.
+import error
+import server/http { Request, Response, SignedIn }
+import server/saved_state { Tx }
+import server/verbs { Verbs }
+import ./access
+import ./proposal { Comment, Decision, Grounds, Refusal, Verdict }
+import ./state { database }
+
+pub fn add_routes(edit router: http.Router<Text>) {
+  router.write("POST /proposals/:id/approve", approve)
+  router.write("POST /proposals/:id/reject", reject)
+}
+
+// `base` and `test_numbers_version` are those of the list that the reviewer read.
+data Approval is http.Form { base: Int, test_numbers_version: Int, comment: Comment = "" }
+
+fn approve(caller: SignedIn<Text>, request: Request, id: Str, form: Approval) -> Response {
+  seen = Grounds { revision: form.base, test_numbers_version: form.test_numbers_version }
+  database.write(request, caller, (state, tx) => {
+    access.permit(tx.role, :decide)
+    var proposal = error.found(state.proposals.get(id))
+    if proposal.approval_refusal(tx.user_id, seen, state.grounds()) is some(refusal) {
+      fail conflict(refusal)
+    }
+
+    proposal.decision = decision(tx, :approved, form.comment)
+    state.proposals.put(id, proposal)
+    state.revisions.insert(state.current_revision() + 1, id)
+    http.redirect("/proposals/{id}")
+  })
+}
+
+data Rejection is http.Form { comment: Comment = "" }
+
+// Rejecting changes no routing, so it's allowed even if the proposal is out of date.
+fn reject(caller: SignedIn<Text>, request: Request, id: Str, form: Rejection) -> Response {
+  database.write(request, caller, (state, tx) => {
+    access.permit(tx.role, :decide)
+    var proposal = error.found(state.proposals.get(id))
+    if proposal.decision is not none { fail conflict(:decided) }
+    proposal.decision = decision(tx, :rejected, form.comment)
+    state.proposals.put(id, proposal)
+    http.redirect("/proposals/{id}")
+  })
+}
+
+fn decision(tx: Tx, verdict: Verdict, comment: Comment) -> Decision {
+  Decision { verdict, reviewer: tx.user_id, at: tx.now, comment }
+}
+
+fn conflict(refusal: Refusal) -> error.Error { error.conflict("{refusal.explanation}") }
