@@ -51,7 +51,7 @@ pub State is saved_state.Stored {
 
   fn rules(before: State, after: State, edit tx: Tx) {
     // A new table won't compile until it's listed here.
-    State { test_numbers, test_numbers_version: _, proposals, revisions: _ } = after
+    State { test_numbers, test_numbers_version: _, proposals, revisions } = after
 
     kept_authorship = tx.keeps_rule(
       "a proposal is made by an administrator, in their own name",
@@ -60,6 +60,44 @@ pub State is saved_state.Stored {
       }),
     )
     proved require kept_authorship
+
+    kept_decisions = tx.keeps_rule(
+      "a decided proposal never changes",
+      proposals.all_old_rows(before.proposals, earlier => earlier.decision is none),
+    )
+    proved require kept_decisions
+
+    kept_revisions = tx.keeps_rule(
+      "a revision never changes",
+      revisions.all_old_rows(before.revisions, _ => false),
+    )
+    proved require kept_revisions
+
+    kept_approvals = tx.keeps_rule(
+      "a new revision is a proposal on the current one, approved by a reviewer who didn't write it",
+      revisions.all_changes(before.revisions, (number, _, added) => {
+        id = added else return false
+        earlier = before.proposals.get(id) else return false
+        later = proposals.get(id) else return false
+        number == before.revisions.size() + 1
+          and earlier.base == before.revisions.size()
+          and earlier.decision is none
+          and later.decision?.verdict == some(:approved)
+          and later.rules == earlier.rules
+          and tx.role == Role.reviewer.rank
+          and tx.user_id != earlier.author
+      }),
+    )
+    proved require kept_approvals
+
+    kept_publication = tx.keeps_rule(
+      "an approved proposal is the revision after its base",
+      proposals.all_changes(before.proposals, (id, _, later) => {
+        changed = later else return true
+        changed.decision?.verdict != some(:approved) or revisions.get(changed.base + 1) == some(id)
+      }),
+    )
+    proved require kept_publication
 
     kept_test_numbers = tx.keeps_rule(
       "only a reviewer removes a test number",

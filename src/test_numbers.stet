@@ -2,10 +2,11 @@
 import error
 import json { Json }
 import server/http { Request, Response, SignedIn }
+import server/store
 import server/verbs { Verbs }
 import ./access
 import ./digits { Number }
-import ./impact { TestNumber }
+import ./impact { Label, TestNumber }
 import ./state { database }
 
 pub fn add_routes(edit router: http.Router<Text>) {
@@ -27,16 +28,24 @@ fn list(_: SignedIn<Text>, request: Request) -> TestNumbers {
 fn add(caller: SignedIn<Text>, request: Request, new: TestNumbers) -> Response {
   database.write(request, caller, (state, tx) => {
     access.permit(tx.role, :add_test_numbers)
-    for index, entry in new.numbers {
-      if state.test_numbers.has(entry.number) {
-        fail error.conflict("numbers[{index}] is already a test number", code: "duplicate_number")
-      }
-
-      state.test_numbers.insert(entry.number, entry.label)
-    }
-
+    store_all(edit state.test_numbers, new.numbers)
     http.empty(204)
   })
+}
+
+fn store_all(edit stored: store.Table<Number, Label>, numbers: [TestNumber]) {
+  // No label is overwritten.
+  claim every number: Number {
+    if (old stored).row(number) is some(label) { stored.row(number) == some(label) }
+  }
+
+  for index, entry in numbers {
+    if stored.has(entry.number) {
+      fail error.conflict("numbers[{index}] is already a test number", code: "duplicate_number")
+    }
+
+    stored.insert(entry.number, entry.label)
+  }
 }
 
 fn remove(caller: SignedIn<Text>, request: Request, number: Number) -> Response {
