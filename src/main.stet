@@ -21,6 +21,7 @@ import ./passwords
 import ./people
 import ./proposal_page
 import ./proposals
+import ./revisions
 import ./state { database }
 import ./test_numbers
 
@@ -35,6 +36,7 @@ fn add_routes(edit router: http.Router<Text>, site: MailSettings) {
   changes_sheet.add_routes(edit router)
   decisions.add_routes(edit router)
   proposals.add_routes(edit router)
+  revisions.add_routes(edit router)
   test_numbers.add_routes(edit router)
   router.health("/healthz", () => true)
 }
