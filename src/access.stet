@@ -15,13 +15,14 @@ pub Role is Json
 
 pub fn role_of(rank: Int) -> Role? { Role.all.first_where(role => role.rank == rank) }
 
-pub type Action = add_test_numbers | remove_test_number | propose | decide
+pub type Action = add_test_numbers | remove_test_number | propose | reevaluate | decide
 
 // An administrator who could remove a test number could hide what their proposal does to it.
 table is_allowed(role: Role, action: Action) -> Bool {
   :administrator or :reviewer | :add_test_numbers   => true
   :reviewer                   | :remove_test_number => true
   :administrator              | :propose            => true
+  :administrator or :reviewer | :reevaluate         => true
   :reviewer                   | :decide             => true
   _                           | _                   => false
 }

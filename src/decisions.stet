@@ -1,15 +1,18 @@
-// Approving and rejecting proposals. These take forms, and lead back to the proposal's page.
+// Approving, rejecting and re-evaluating proposals. These take forms, and lead back to the
+// proposal's page.
 import error
 import server/http { Request, Response, SignedIn }
 import server/saved_state { Tx }
 import server/verbs { Verbs }
 import ./access
+import ./edits
 import ./proposal { Comment, Decision, Grounds, Refusal, Verdict }
 import ./state { database }
 
 pub fn add_routes(edit router: http.Router<Text>) {
   router.write("POST /proposals/:id/approve", approve)
   router.write("POST /proposals/:id/reject", reject)
+  router.write("POST /proposals/:id/reevaluate", reevaluate)
 }
 
 // `base` and `test_numbers_version` are those of the list that the reviewer read.
@@ -41,6 +44,31 @@ fn reject(caller: SignedIn<Text>, request: Request, id: Str, form: Rejection) ->
     if proposal.decision is not none { fail conflict(:decided) }
     proposal.decision = decision(tx, :rejected, form.comment)
     state.proposals.put(id, proposal)
+    http.redirect("/proposals/{id}")
+  })
+}
+
+// Makes the current revision the proposal's base. If it already is, nothing changes.
+fn reevaluate(caller: SignedIn<Text>, request: Request, id: Str) -> Response {
+  database.write(request, caller, (state, tx) => {
+    access.permit(tx.role, :reevaluate)
+    var proposal = error.found(state.proposals.get(id))
+    if proposal.decision is not none { fail conflict(:decided) }
+
+    current = state.current_revision()
+    if proposal.base != current {
+      base_rules = state.rules_at(current) else panic("the current revision exists")
+      proposal.rules = edits.apply(base_rules, proposal.edits) catch misfit {
+        // The page numbers its edits from 1.
+        fail error.conflict(
+          "Edit {misfit.index + 1} doesn't apply to revision {current}: {misfit.problem.explanation}."
+        )
+      }
+
+      proposal.base = current
+      state.proposals.put(id, proposal)
+    }
+
     http.redirect("/proposals/{id}")
   })
 }

@@ -1,8 +1,8 @@
 import tasks
 import server/scenarios { anonymous }
 import ./scenes {
-  approve_as_read, change_standing, changed_numbers, first_edits, join, log_in, open_desk, seen_by,
-  status_of, submit, try_submit, with_server,
+  approve_as_read, change_standing, changed_numbers, first_edits, join, log_in, open_desk,
+  request_reevaluation, seen_by, status_of, submit, try_submit, with_server,
 }
 
 with scenarios
@@ -92,5 +92,51 @@ test "another site's form can't approve" {
     expect browser.post("/login", "email=rex@example.com&password=rex+password").status() == 200
     expect browser.post_cross_site("/proposals/{id}/approve", seen_by(rex, id)).status() == 403
     expect status_of(rex, id) == "awaiting_review"
+  })
+}
+
+test "an out-of-date proposal is approved only after it's re-evaluated, and its new list is read" {
+  with_server(() => {
+    (ada, rex) = open_desk()
+    _ = approve_as_read(rex, submit(ada, 0, first_edits))
+
+    // This is harmless while the emergency rule comes first.
+    id = submit(ada, 1, `{"op":"change","name":"office","destination":{"extension":"101"}}`)
+    expect changed_numbers(rex, id) == ["200"]
+    old_form = seen_by(rex, id)
+
+    _ = approve_as_read(
+      rex,
+      submit(ada, 1, office_first + `,{"op":"change","name":"office","prepend":"8"}`),
+    )
+    expect status_of(rex, id) == "out_of_date" and changed_numbers(rex, id) == ["200"]
+    expect approve_as_read(rex, id).status() == 409
+    expect rex.post("/proposals/{id}/approve", old_form.replace("base=1", "base=2"), :form).status()
+      == 409
+
+    expect request_reevaluation(log_in("owner"), id).status() == 403
+    expect request_reevaluation(ada, id).status() == 303
+    expect status_of(rex, id) == "awaiting_review" and changed_numbers(rex, id) == ["200", "911"]
+    expect rex.post("/proposals/{id}/approve", old_form, :form).status() == 409
+    expect approve_as_read(rex, id).status() == 303
+    expect request_reevaluation(ada, id).status() == 409
+
+    // Revision 3 has the work of both proposals.
+    expect rex.get("/api/revisions/3/numbers/911").json_at("route")
+      == `{"rule":"office","destination":{"extension":"101"},"digits":"8911"}`
+  })
+}
+
+test "a proposal whose edits no longer apply stays out of date, and can be rejected" {
+  with_server(() => {
+    (ada, rex) = open_desk()
+    _ = approve_as_read(rex, submit(ada, 0, first_edits))
+    id = submit(ada, 1, office_first + `,{"op":"move","name":"uk"}`)
+    _ = approve_as_read(rex, submit(ada, 1, drop_uk))
+
+    refused = request_reevaluation(rex, id)
+    expect refused.status() == 409 and refused.contains("Edit 2 doesn't apply to revision 2")
+    expect status_of(rex, id) == "out_of_date"
+    expect rex.post("/proposals/{id}/reject", "", :form).status() == 303
   })
 }

@@ -119,3 +119,7 @@ pub fn seen_by(by: TestClient, id: Str) -> Text {
 pub fn approve_as_read(by: TestClient, id: Str) -> Reply {
   by.post("/proposals/{id}/approve", seen_by(by, id), :form)
 }
+
+pub fn request_reevaluation(by: TestClient, id: Str) -> Reply {
+  by.post("/proposals/{id}/reevaluate", "", :form)
+}
