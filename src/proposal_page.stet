@@ -3,36 +3,97 @@ import markup
 import server/http { Request, Response, SignedIn }
 import server/members { Members }
 import server/verbs { Verbs }
+import ./access
 import ./edits { Edit, Revised }
 import ./impact { Change }
 import ./layout
+import ./proposal { Decision }
 import ./review { Review }
 import ./routing { Name, Route, Rule }
 import ./state { database }
 
 pub fn add_routes(edit router: http.Router<Text>) { router.read("GET /proposals/:id", show) }
 
-fn show(_: SignedIn<Text>, request: Request, id: Str) -> Response {
+fn show(caller: SignedIn<Text>, request: Request, id: Str) -> Response {
   shown = database.read(request, state => review.of(state, id))
 
   // This comes second, so that it has everyone whom the proposal names.
-  render(shown, database.members())
+  render(shown, caller, database.members())
 }
 
-fn render(shown: Review, people: Members) -> Response {
+fn render(shown: Review, caller: SignedIn<Text>, people: Members) -> Response {
   edit_items = shown.proposal.edits.map<Html>(each_edit => "<li>{describe(each_edit)}</li>")
   layout.member_page(shown.proposal.title, """
     <p>Proposed by {layout.person(people, shown.proposal.author)} on {layout.date(shown.proposal.created_at)},
     and judged against revision {shown.proposal.base}.</p>
+    {status_section(shown, people)}
     <h2>Test numbers that would change</h2>
     {changes_section(shown)}
     <h2>Edits</h2>
     <ol>{edit_items}</ol>
+    {actions(shown, caller)}
     <h2>Proposed plan</h2>
     {rules_table(shown.proposal.rules)}
     <h2>Revision {shown.proposal.base}</h2>
     {rules_table(shown.base_rules)}
     """)
+}
+
+fn status_section(shown: Review, people: Members) -> Html {
+  if shown.proposal.decision is some(decision) { return decision_section(shown, decision, people) }
+  if shown.status is :awaiting_review {
+    return "<p><strong>It awaits a reviewer's decision.</strong></p>"
+  }
+
+  layout.notice(
+    "The plan is now at revision {shown.current_revision}, so this proposal can't be approved until it's re-evaluated."
+  )
+}
+
+fn decision_section(shown: Review, decision: Decision, people: Members) -> Html {
+  outcome = match decision.verdict {
+    :approved => "Approved as revision {shown.proposal.base + 1}"
+    :rejected => "Rejected"
+  }
+
+  comment: Html = if decision.comment.is_empty() {
+    ""
+  } else {
+    "<blockquote>{decision.comment}</blockquote>"
+  }
+
+  """
+    <p><strong>{outcome}</strong> by {layout.person(people, decision.reviewer)} on {layout.date(decision.at)}.</p>
+    {comment}
+    """
+}
+
+// Only offers what the caller could do. The routes in decisions.stet check for themselves.
+fn actions(shown: Review, caller: SignedIn<Text>) -> Html {
+  var forms: Html = ""
+  if shown.status is :out_of_date and access.may(caller.role, :reevaluate) {
+    forms.add("""
+      <form method="post" action="/proposals/{shown.id}/reevaluate">
+        <p><button>Re-evaluate against revision {shown.current_revision}</button></p>
+      </form>
+      """)
+  }
+
+  if shown.proposal.decision is none and access.may(caller.role, :decide) {
+    cannot_approve = shown.status is :out_of_date or caller.id == shown.proposal.author
+    forms.add("""
+      <h2>Your decision</h2>
+      <form method="post" action="/proposals/{shown.id}/approve">
+        <input type="hidden" name="base" value="{shown.proposal.base}">
+        <input type="hidden" name="test_numbers_version" value="{shown.test_numbers_version}">
+        <label>Comment <textarea name="comment" rows="3" maxlength="2000"></textarea></label>
+        <button disabled={cannot_approve}>Approve</button>
+        <button formaction="/proposals/{shown.id}/reject">Reject</button>
+      </form>
+      """)
+  }
+
+  forms
 }
 
 fn changes_section(shown: Review) -> Html {

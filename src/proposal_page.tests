@@ -1,5 +1,5 @@
 import server/scenarios { anonymous }
-import ./scenes { first_edits, join, open_desk, submit, with_server }
+import ./scenes { approve_as_read, first_edits, join, open_desk, submit, with_server }
 
 with scenarios
 
@@ -36,5 +36,36 @@ test "titles and labels can't add markup to the page" {
     expect page.contains("&lt;u&gt;label")
       and page.contains("&lt;u&gt;title")
       and not page.contains("<u>")
+  })
+}
+
+// What a browser would send for the decision form's hidden fields.
+fn hidden_fields(page: Str) -> Text {
+  ["base", "test_numbers_version"]
+    .map(name => {
+      (_, rest) = page.cut_text("name=\"{name}\" value=\"")
+      "{name}={(rest else panic("the field is missing")).cut('"').0}"
+    })
+    .join("&")
+}
+
+test "a reviewer re-evaluates and approves by the page's forms" {
+  with_server(() => {
+    (ada, rex) = open_desk()
+    path = "/proposals/{submit(ada, 0, first_edits)}"
+    expect not ada.get(path).contains("Approve")
+    fax = `{"op":"insert","rule":{"name":"fax","pattern":"5","destination":{"extension":"5"}}}`
+    _ = approve_as_read(rex, submit(ada, 0, fax))
+
+    var browser = anonymous().with_cookies()
+    stale = browser.post("/login?next={path}", "email=rex@example.com&password=rex+password").body
+    expect stale.contains("{path}/reevaluate") and stale.contains("disabled")
+
+    fresh = browser.post("{path}/reevaluate", "").body
+    expect fresh.contains("judged against revision 1") and not fresh.contains("disabled")
+
+    done = browser.post("{path}/approve", "{hidden_fields(fresh)}&comment=%3Cu%3EFine").body
+    expect done.contains("Approved as revision 2</strong> by rex@example.com")
+    expect done.contains("&lt;u&gt;Fine") and not done.contains("Your decision")
   })
 }

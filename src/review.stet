@@ -9,6 +9,7 @@ pub data Review {
   id: Text,
   proposal: Proposal,
   status: Status,
+  current_revision: Int,
   test_numbers_version: Int,
   base_rules: List<Rule>,
   tested_count: Int,
@@ -24,6 +25,7 @@ pub fn of(state: State, id: Str) -> Review {
     id,
     proposal,
     status: proposal.status(state.current_revision()),
+    current_revision: state.current_revision(),
     test_numbers_version: state.grounds().test_numbers_version,
     base_rules,
     tested_count: state.test_numbers.size(),

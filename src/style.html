@@ -7,6 +7,8 @@
   a { color: #1558b0; }
   label { display: block; margin-bottom: 0.75rem; }
   input { display: block; font: inherit; padding: 0.3rem; width: 20rem; max-width: 90%; }
+  textarea { display: block; font: inherit; width: 36rem; max-width: 95%; }
+  blockquote { white-space: pre-wrap; margin-left: 0; padding-left: 1rem; border-left: 4px solid #d8dde5; }
   button { font: inherit; padding: 0.3rem 1rem; cursor: pointer; }
   table { border-collapse: collapse; width: 100%; }
   th, td { text-align: left; vertical-align: top; padding: 0.35rem 0.75rem 0.35rem 0; border-bottom: 1px solid #d8dde5; }
