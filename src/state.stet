@@ -9,10 +9,20 @@ import ./routing { Rule }
 
 pub const max_test_numbers = 10_000
 
+pub type Shelf = open | decided
+pub data ProposalIndexes { shelf: store.Index<Text> }
+
+pub ProposalIndexes is store.Indexes<Text, Proposal> {
+  fn add_keys(edit self, _id: Text, proposal: Proposal) {
+    shelf: Shelf = if proposal.decision is none { :open } else { :decided }
+    @shelf.add(shelf.name)
+  }
+}
+
 pub type State {
   pub test_numbers: store.Table<Number, Label> = store.Table(),
   test_numbers_version: Int = 0,  // It goes up whenever they change.
-  pub proposals: store.Table<Text, Proposal> = store.Table(),
+  pub proposals: store.Table<Text, Proposal, store.InMemory, ProposalIndexes> = store.Table(),
   // The id of the proposal that became each revision, from 1 on.
   pub revisions: store.Table<Int, Text> = store.Table(),
 }
