@@ -6,6 +6,7 @@ import server/saved_state { Tx }
 import server/verbs { Verbs }
 import ./access
 import ./edits
+import ./notices
 import ./proposal { Comment, Decision, Grounds, Refusal, Verdict }
 import ./state { database }
 
@@ -66,6 +67,7 @@ fn reevaluate(caller: SignedIn<Text>, request: Request, id: Str) -> Response {
       }
 
       proposal.base = current
+      notices.queue(edit tx, id, proposal)
       state.proposals.put(id, proposal)
     }
 

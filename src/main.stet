@@ -17,6 +17,7 @@ import ./decisions
 import ./desk_page
 import ./layout
 import ./mail_settings { MailSettings }
+import ./notices
 import ./passwords
 import ./people
 import ./proposal_page
@@ -38,6 +39,7 @@ fn add_routes(edit router: http.Router<Text>, site: MailSettings) {
   proposals.add_routes(edit router)
   revisions.add_routes(edit router)
   test_numbers.add_routes(edit router)
+  notices.add_sender(edit router, site)
   router.health("/healthz", () => true)
 }
 

@@ -7,6 +7,7 @@ import ./access
 import ./digits { Number }
 import ./edits { Edit }
 import ./impact { Label }
+import ./notices
 import ./proposal { Edits, Proposal, RevisionNumber, Status, Title }
 import ./review
 import ./routing { Route, Rule }
@@ -34,16 +35,18 @@ fn propose(caller: SignedIn<Text>, request: Request, new: NewProposal) -> Respon
       )
     }
 
-    id = tx.new_id()
-    state.proposals.insert(id, Proposal {
+    proposal = Proposal {
       title: new.title,
       author: tx.user_id,
       created_at: tx.now,
       edits: new.edits,
       base: new.base,
       rules,
-    })
+    }
 
+    id = tx.new_id()
+    notices.queue(edit tx, id, proposal)
+    state.proposals.insert(id, proposal)
     Created(Proposed { id }).respond()
   })
 }

@@ -1,0 +1,76 @@
+// Mail that tells reviewers that a proposal awaits them.
+import error
+import json { Json }
+import smtp
+import server/http
+import server/jobs
+import server/mail
+import server/members { Member }
+import server/saved_state { Tx }
+import ./access
+import ./mail_settings { MailSettings }
+import ./proposal { Proposal }
+import ./state { database }
+
+// `base` tells this notice from the one that follows a re-evaluation.
+data Notice { reviewer: Text, proposal: Text, base: Int }
+Notice is Json { is_saved = true }
+
+data Notices {}
+
+Notices is jobs.Queue {
+  name = "notices"
+  Value = Notice
+}
+
+pub fn add_sender(edit router: http.Router<Text>, site: MailSettings) {
+  router.background(() => Notices {}.run_calls(database, :one_peer, job => send(job, site)))
+}
+
+// Call this in the change that saves the proposal, so that a crash can't lose the mail.
+pub fn queue(edit tx: Tx, id: Str, proposal: Proposal) {
+  for member in tx.members.list().items {
+    if is_awaited(member, proposal) {
+      Notices {}.add(edit tx, member.id, Notice {
+        reviewer: member.id,
+        proposal: id,
+        base: proposal.base,
+      })
+    }
+  }
+}
+
+fn is_awaited(member: Member, proposal: Proposal) -> Bool {
+  proposal.decision is none
+    and not member.disabled
+    and access.may(member.role, :decide)
+    and member.id != proposal.author
+}
+
+fn send(job: jobs.Job<Notice>, site: MailSettings) {
+  notice = job.value
+  proposal =
+    database.state().proposals.get(notice.proposal) else panic("proposals are never removed")
+  member = database.members().get(notice.reviewer) else panic("members are never removed")
+
+  // Much can happen while the relay is down.
+  if not is_awaited(member, proposal) or proposal.base != notice.base { return }
+
+  address =
+    smtp.Address.parse_international(member.name) else fail jobs.give_up(error.other("bad address"))
+  message = smtp.Mail {
+    sender: smtp.Mailbox { name: "Dial Plan Review Desk", address: site.sender },
+    to: [smtp.Mailbox { name: "", address }],
+    subject: "Dial plan proposal: {proposal.title}",
+    text: """
+      A proposal against revision {notice.base} awaits your decision:
+      {proposal.title}
+
+      See which test numbers it would change:
+      {site.link("/proposals/{notice.proposal}")}
+
+      """,
+  }
+
+  jobs.require_sent(mail.try_send(job.idempotency_key, message))
+}

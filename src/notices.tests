@@ -1,0 +1,88 @@
+import tasks
+import server/scenarios {
+  Checkpoint, becomes_true, checkpoint, consistently, power_loss, set_peer, start, stored_rows,
+  wait,
+}
+import ./scenes {
+  approve_as_read, await_mail, change_standing, first_edits, join, open_desk, request_reevaluation,
+  submit, try_submit, with_server,
+}
+
+with scenarios
+
+const add_fax =
+  `{"op":"insert","rule":{"name":"fax","pattern":"5","destination":{"extension":"5"}}}`
+
+fn mail_count(since: Checkpoint) -> Int { since.outgoing_calls("MAIL").size }
+
+test "every reviewer, and nobody else, is mailed a link to a new proposal" {
+  with_server(() => {
+    (ada, _) = open_desk()
+    _ = (join("sue", "reviewer"), join("bo", "administrator"))
+    since = checkpoint()
+    id = submit(ada, 0, first_edits, "Zürich office")
+    for name in ["rex", "sue"] {
+      received = await_mail(since, name)
+      expect received.header("subject") == "Dial plan proposal: Zürich office"
+      expect received.body.contains("http://localhost:8090/proposals/{id}")
+    }
+
+    expect try_submit(ada, 7, first_edits).status() == 400
+    expect consistently(20s, () => mail_count(since) == 2)
+  })
+}
+
+test "re-evaluating mails the reviewers again, but only if the base changes" {
+  with_server(() => {
+    (ada, rex) = open_desk()
+    id = submit(ada, 0, first_edits)
+    _ = approve_as_read(rex, submit(ada, 0, add_fax))
+    wait(20s)
+
+    since = checkpoint()
+    for _ in 0..2 { expect request_reevaluation(ada, id).status() == 303 }
+    expect await_mail(since, "rex").body.contains("against revision 1")
+    expect consistently(20s, () => mail_count(since) == 1)
+  })
+}
+
+test "mail outlasts an outage and a power failure, unless it's no longer wanted" {
+  with_server(() => {
+    (ada, rex) = open_desk()
+    _ = join("sue", "reviewer")
+    set_peer("smtp", :down)
+    id = submit(ada, 0, first_edits)
+    _ = approve_as_read(rex, submit(ada, 0, add_fax))
+    _ = request_reevaluation(ada, id)
+    _ = change_standing("sue", "reviewer", is_active: false)
+    wait(1m)
+    power_loss()
+
+    set_peer("smtp", :ok)
+    since = checkpoint()
+    start([])
+    received = await_mail(since, "rex").body
+    expect received.contains(id) and received.contains("against revision 1")
+    wait(15m, jumps: 20)
+    expect mail_count(since) == 1
+  })
+}
+
+test "whatever fails, a retried proposal is saved once, and the reviewer hears of it" {
+  set_time_limit(5m)
+  with_server(() => {
+    ada = join("ada", "administrator").with_header("idempotency-key", "k")
+    _ = join("rex", "reviewer")
+    since = checkpoint()
+    first = simulate(() => {
+      reply = try_submit(ada, 0, first_edits)
+      wait(2s)
+      reply
+    })
+
+    id = submit(ada, 0, first_edits)
+    if first.end is :status(201) { expect first.text_at("id") == id }
+    expect stored_rows("proposals").size == 1
+    expect await_mail(since, "rex").body.contains(id)
+  })
+}
