@@ -1,0 +1,53 @@
+// These tests find every route by themselves, including any that's added later.
+import server/access_test { Customer }
+import server/request_search
+import server/scenarios
+import ./scenes { approve_as_read, id_of, join, log_in, request_reevaluation, submit, with_server }
+
+with scenarios
+
+// Takes a proposal through each of its states, and leaves one open. The two teams share a desk, so
+// each is rightly mailed the other's titles. A title with `name` in it would be taken for a leak.
+fn set_up_team(name: Str) -> Customer {
+  owner = log_in("owner")
+  (administrator, reviewer) = (join("{name}-ada", "administrator"), join("{name}-rex", "reviewer"))
+  spare = join("{name}-sue", "reviewer")
+
+  revision = reviewer.get("/api/plan").int_at("revision")
+  numbers = "\{\"numbers\":[\{\"number\":\"91{revision}\",\"label\":\"{name}\"}]}"
+  expect administrator.post("/api/test-numbers", numbers).status() == 204
+
+  ids = ["a", "b", "c"].map(suffix => {
+    rule = "\{\"name\":\"{name}-{suffix}\",\"pattern\":\"9XX\",\"destination\":\{\"trunk\":\"{suffix}\"}}"
+    submit(administrator, revision, "\{\"op\":\"insert\",\"rule\":{rule}}")
+  })
+
+  expect approve_as_read(reviewer, ids[0]).status() == 303
+  expect request_reevaluation(administrator, ids[1]).status() == 303
+  expect reviewer.post("/proposals/{ids[2]}/reject", "comment={name}", :form).status() == 303
+
+  shut_out = `{"role":"reviewer","is_active":false}`
+  Customer {
+    people: [reviewer, administrator, owner],
+    refused: [
+      (reviewer, "POST /api/proposals"),
+      (reviewer, "/api/people/*"),
+      (administrator, "/api/people/*"),
+      (administrator, "DELETE /api/test-numbers/*"),
+      (administrator, "POST /proposals/* except /proposals/:id/reevaluate"),
+      (owner, "POST DELETE /proposals/* /api/proposals/* /api/test-numbers/*"),
+    ],
+    leavers: [(spare, owner.new_request("PUT", "/api/people/{id_of("{name}-sue")}", shut_out))],
+  }
+}
+
+// Everyone works on one dial plan, so this is about guests, roles and people who were shut out.
+test "each route refuses those who may not use it" {
+  set_time_limit(5m)
+  access_test.run(with_server, set_up_team, [:shared("/*")])
+}
+
+test "no sequence of requests breaks a rule, panics or gets a 500" (seed: request_search.Seed) {
+  set_time_limit(5m)
+  request_search.run(with_server, seed, set_up_team)
+}
