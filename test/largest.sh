@@ -1,0 +1,100 @@
+#!/bin/sh
+# Runs the built server at its limits: 1,000 rules, 2,000 edits and 10,000 test numbers. Every rule
+# but the last fails only at a number's 32nd digit, which is the slowest that routing can be.
+set -e
+
+export OWNER_EMAIL=owner@example.com OWNER_PASSWORD='a long password'
+export PUBLIC_URL="$URL" MAIL_FROM=desk@example.com SMTP=log
+
+# Tries a command for up to 30 seconds.
+eventually() {
+  for _ in $(seq 300); do
+    if "$@"; then return; fi
+    sleep 0.1
+  done
+  echo "gave up on: $*" >&2
+  return 1
+}
+
+start() {
+  "$PROGRAM" >/dev/null 2>>log &
+  server=$!
+  eventually curl -sf -o /dev/null "$URL/healthz"
+}
+
+# Takes a person, a path and curl's options, and leaves the response in the file `reply`.
+call() {
+  person=$1 path=$2
+  shift 2
+  curl -sS --fail-with-body -b "$person.jar" -c "$person.jar" -o reply \
+    -w "%{http_code} %{time_total}s %{size_download} bytes $path\n" "$URL$path" "$@"
+}
+
+mail_to() { grep -A5 "to \"$1@example.com\"" log | grep -o "$2" >mailed; }
+
+join() {
+  call owner /api/people --json "{\"email\":\"$1@example.com\",\"role\":\"$2\"}"
+  eventually mail_to "$1" 'code=[0-9a-z]*'
+  call "$1" /password -d "$(cat mailed)&password=a long password"
+  call "$1" /login -d "email=$1@example.com&password=a long password"
+}
+
+# Takes a base and a trunk. After revision 0, it begins by removing every rule, last first.
+propose() {
+  awk -v base="$1" -v trunk="$2" 'BEGIN {
+    for (i = 0; i < 31; i++) start = start "[0123456789]"
+    printf "{\"title\":\"Use %s\",\"base\":%d,\"edits\":[", trunk, base
+    if (base > 0) for (i = 1000; i >= 1; i--) printf "{\"op\":\"remove\",\"name\":\"%064d\"},", i
+    for (i = 1; i <= 1000; i++) {
+      printf "{\"op\":\"insert\",\"rule\":{\"name\":\"%064d\",\"pattern\":\"%s%d\",", i, start, i < 1000
+      printf "\"prepend\":\"%032d\",\"destination\":{\"trunk\":\"%s\"}}}%s", i, trunk, i < 1000 ? "," : "]}"
+    }
+  }' >body
+  call ada /api/proposals --json @body
+  id=$(cut -d'"' -f4 reply)
+}
+
+approve() { call rex "/proposals/$1/approve" -d "base=$2&test_numbers_version=1"; }
+expect_count() { [ "$(grep -o "$2" reply | wc -l)" -eq "$1" ] || { echo "expected $1 of $2" >&2; false; }; }
+
+trap 'kill -9 $server 2>/dev/null || true' EXIT
+start
+call owner /login -d "email=$OWNER_EMAIL&password=$OWNER_PASSWORD"
+join ada administrator
+join rex reviewer
+
+awk 'BEGIN {
+  printf "{\"numbers\":["
+  for (i = 1; i <= 10000; i++) printf "{\"number\":\"%031d0\",\"label\":\"%0100d\"}%s", i, i, i < 10000 ? "," : "]}"
+}' >body
+call ada /api/test-numbers --json @body
+call ada /api/test-numbers
+expect_count 10000 '"label"'
+
+propose 0 first
+approve "$id" 0
+propose 1 second
+second=$id
+propose 1 third
+eventually mail_to rex "/proposals/$id"
+approve "$second" 1
+call ada "/proposals/$id/reevaluate" -X POST
+
+call rex /
+call rex "/proposals/$id"
+expect_count 10000 'trunk third as'
+call rex "/proposals/$id/changes.csv"
+expect_count 10000 'trunk second.*trunk third'
+call rex "/api/proposals/$id"
+expect_count 10000 '"after"'
+approve "$id" 2
+
+# The approval is really on the disk.
+kill -9 $server
+wait $server 2>/dev/null || true
+start
+call rex /api/plan
+expect_count 1000 '"third"'
+
+kill $server
+wait $server
