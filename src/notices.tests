@@ -20,10 +20,11 @@ test "every reviewer, and nobody else, is mailed a link to a new proposal" {
     (ada, _) = open_desk()
     _ = (join("sue", "reviewer"), join("bo", "administrator"))
     since = checkpoint()
-    id = submit(ada, 0, first_edits, "Zürich office")
+    title = each("Zürich office", "=?utf-8?q?x?=", "📞".repeat(200))
+    id = submit(ada, 0, first_edits, title)
     for name in ["rex", "sue"] {
       received = await_mail(since, name)
-      expect received.header("subject") == "Dial plan proposal: Zürich office"
+      expect received.header("subject") == "Dial plan proposal: {title}"
       expect received.body.contains("http://localhost:8090/proposals/{id}")
     }
 
