@@ -4,6 +4,7 @@
 - **What does an edit mean on a later revision?** A position would point at another rule once an
   earlier one is inserted, so here each rule has a name, and edits refer to names. Re-evaluating
   makes the same edits to the current revision, and is refused if one of them no longer applies.
+  A rule that's removed and inserted again under the same name counts as the same rule.
 - **Which test numbers does a list cover?** Those that are stored now, even for a proposal that was
   decided before they were added. The list that a reviewer saw isn't kept.
 - **Who approves?** One reviewer is enough. Administrators don't review, and reviewers don't propose.
@@ -20,3 +21,28 @@
 5. A revision never changes, and a decision is final.
 6. Reviewers are mailed when a proposal awaits them, even across a crash or a mail outage.
 7. Only people whom the owner has let in see or change anything.
+
+## Other rules
+- A proposal may be made against any revision. If that isn't the current one, it starts out of date.
+- A number isn't listed if a different rule would send it to the same place with the same digits.
+- A list is in the order of its numbers as text, so 011 comes before 1.
+- If any test number is added or removed while a reviewer reads a page, they have to reload it
+  before they can approve.
+- A `change` keeps the fields that it leaves out, so re-evaluating keeps other people's changes to
+  those. A field that it gives overrides them.
+- Re-evaluating a proposal whose base is current changes nothing, and mails nobody.
+- A proposal can't be edited or withdrawn. A reviewer can reject it, even if it's out of date.
+- An author who is later made a reviewer still can't approve their own proposal.
+- Administrators can't remove or relabel a test number, since that could hide a proposal's effect.
+- Every active reviewer but the author is mailed when a proposal is made, and when it's re-evaluated.
+  Someone who becomes a reviewer later finds the open proposals on the front page.
+- A queued mail is dropped if its proposal is decided or re-evaluated first, or its reviewer loses
+  that role. One that fails is tried for three days, and after a crash it may arrive twice.
+- People are shut out and never deleted, so that proposals and decisions keep their names.
+- The owner is trusted, since they could invite two addresses of their own.
+- In the CSV, a cell that a spreadsheet would alter or run, such as 011 or =1+1, begins with a '.
+  The JSON has the exact values.
+- `X` and `N` have to be capitals, and a pattern's text can have 400 characters. Numbers have only
+  digits, so `+`, `*` and `#` are refused.
+- A rule's or a trunk's name is 1 to 64 letters, digits, hyphens, underscores or dots, and its case
+  matters. A title can have 200 characters, a label 100 and a comment 2,000.
