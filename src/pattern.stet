@@ -37,9 +37,17 @@ pub fn Pattern.matches(self, number: Number) -> Bool {
 }
 
 pub fn parse(text: Str) -> Pattern? {
+  spec all = terms(text.bytes)
+  claim (result is not none)
+    == (text.size <= 400 and 1 <= all.size <= 32 and every term in all { is_term(term) })
+  claim if result is some(pattern) { pattern.written == text and are_sets_of(pattern.sets, all) }
+
   if text.size > max_text_size { return none }
   var sets = List<DigitSet>(), rest = text.bytes
   while rest.first() is some(symbol) {
+    invariant sets.size <= all.size and all[sets.size..] == terms(rest)
+    invariant every i in 0..sets.size { is_term(all[i]) and is_set_of(sets[i], all[i]) }
+
     if symbol == '[' {
       (inside, after) = rest[1..].cut(']')
       sets.push(try parse_brackets(inside))
@@ -54,6 +62,9 @@ pub fn parse(text: Str) -> Pattern? {
 }
 
 fn parse_symbol(symbol: u8) -> DigitSet? {
+  claim (result is not none) == is_term(:symbol(symbol))
+  claim if result is some(set) { is_set_of(set, :symbol(symbol)) }
+
   var set: DigitSet = [false; 10]
   (low, high) = match symbol {
     'X' => (u8('0'), u8('9'))
@@ -66,9 +77,24 @@ fn parse_symbol(symbol: u8) -> DigitSet? {
 
 // Reads what's between brackets, which is one or more digits and ranges, as in 2-46.
 fn parse_brackets(inside: [u8]) -> DigitSet? {
+  claim (result is not none) == (inside.size > 0 and every i in 0..inside.size { fits(inside, i) })
+  claim if result is some(set) {
+    every d in 0..10 { set[d] == lists(inside, '0' + d) }
+  }
+
   if inside.is_empty() { return none }
   var set: DigitSet = [false; 10], rest = inside
   while rest.first() is some(low) {
+    spec at = inside.size - rest.size
+
+    invariant 0 <= at and rest == inside[at..]
+    invariant every i in 0..at { fits(inside, i) }
+    invariant at == 0 or inside[at - 1] != '-'
+    invariant if at > 0 and rest.size >= 2 and rest[0] == '-' { at >= 2 and inside[at - 2] == '-' }
+    invariant every d in 0..10 {
+      set[d] == any i in 0..at { covers(inside, i, '0' + d) }
+    }
+
     is_range = rest.size >= 3 and rest[1] == '-'
     if not add_range(edit set, low, if is_range { rest[2] } else { low }) { return none }
     rest = rest[if is_range { 3 } else { 1 }..]
@@ -79,7 +105,86 @@ fn parse_brackets(inside: [u8]) -> DigitSet? {
 
 // Returns false unless both ends are digits, in rising order.
 fn add_range(edit set: DigitSet, low: u8, high: u8) -> Bool {
+  claim result == ('0' <= low <= high <= '9')
+  claim if result {
+    every d in 0..10 { set[d] == ((old set)[d] or low <= '0' + d <= high) }
+  }
+
   if not '0' <= low <= high <= '9' { return false }
   for digit in low..=high { set[digit - '0'] = true }
   true
+}
+
+// A pattern matches just the numbers that its author's text describes.
+pub proof fn matches_as_written(text: Str, number: Number) {
+  spec all = terms(text.bytes)
+  claim if parse(text) is some(pattern) {
+    pattern.matches(number)
+      == (number.size == all.size and every i in 0..number.size { allows(all[i], number[i]) })
+  }
+}
+
+// What a pattern's text means. Only claims use the rest of this file.
+
+// The text for one position. `brackets` holds what's between them.
+spec type Term = symbol(u8) | brackets(List<u8>) | unclosed
+
+spec fn terms(text: [u8]) -> [Term] {
+  first = text.first() else return []
+  if first != '[' { return [Term.symbol(first)] + terms(text[1..]) }
+  (inside, after) = text[1..].cut(']')
+  rest = after else return [Term.unclosed]
+  [Term.brackets(inside)] + terms(rest)
+}
+
+spec fn allows(term: Term, digit: Int) -> Bool {
+  match term {
+    :symbol('X') => '0' <= digit <= '9'
+    :symbol('N') => '2' <= digit <= '9'
+    :symbol(other) => digit == other
+    :brackets(inside) => lists(inside, digit)
+    :unclosed => false
+  }
+}
+
+spec fn lists(inside: [u8], digit: Int) -> Bool {
+  any i in 0..inside.size { covers(inside, i, digit) }
+}
+
+// In brackets, a digit stands for itself, and a hyphen for all that's between its neighbors.
+spec fn covers(inside: [u8], at: Int, digit: Int) -> Bool {
+  0 <= at < inside.size
+    and if inside[at] == '-' {
+      0 < at < inside.size - 1 and inside[at - 1] <= digit <= inside[at + 1]
+    } else {
+      inside[at] == digit
+    }
+}
+
+spec fn is_term(term: Term) -> Bool {
+  match term {
+    :symbol(symbol) => symbol is 'X' | 'N' | '0'..='9'
+    :brackets(inside) => inside.size > 0 and every i in 0..inside.size { fits(inside, i) }
+    :unclosed => false
+  }
+}
+
+// A hyphen has to join two digits in rising order, and no digit is in two ranges, as in 1-2-3.
+spec fn fits(inside: [u8], at: Int) -> Bool {
+  0 <= at < inside.size
+    and if inside[at] == '-' {
+      0 < at < inside.size - 1
+        and '0' <= inside[at - 1] <= inside[at + 1] <= '9'
+        and not (at >= 2 and inside[at - 2] == '-')
+    } else {
+      '0' <= inside[at] <= '9'
+    }
+}
+
+spec fn is_set_of(set: DigitSet, term: Term) -> Bool {
+  every d in 0..10 { set[d] == allows(term, '0' + d) }
+}
+
+spec fn are_sets_of(sets: [DigitSet], all: [Term]) -> Bool {
+  sets.size == all.size and every i in 0..sets.size { is_set_of(sets[i], all[i]) }
 }
