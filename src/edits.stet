@@ -47,9 +47,29 @@ pub fn Edit.rule_name(self) -> Name {
 
 // Each edit sees the plan as the edits before it have left it.
 pub fn apply(base: [Rule], edits: [Edit]) -> List<Rule> {
+  claim if is_plan(base) {
+    match after_all(base, edits) {
+      some(expected) => succeeds and result == expected
+      none => fails
+    }
+  }
+
+  claim if is_plan(base) and succeeds { is_plan(result) }
+
+  // A proposal never drops, alters or reorders a rule that none of its edits names.
+  claim if succeeds { untouched(result, edits) == untouched(base, edits) }
+
   var rules = copy base
   for index, each_edit in edits {
+    invariant if is_plan(base) {
+      is_plan(rules) and after_all(base, edits[..index]) == some(rules)
+    }
+
+    invariant untouched(rules, edits) == untouched(base, edits)
+
+    proof named_rule_is_left_out(rules, edits, index)
     apply_one(edit rules, each_edit) catch problem { fail Misfit { index, problem } }
+    proof named_rule_is_left_out(rules, edits, index)
   }
 
   rules
@@ -58,6 +78,15 @@ pub fn apply(base: [Rule], edits: [Edit]) -> List<Rule> {
 fn apply_one(edit rules: List<Rule>, wanted: Edit) {
   // An edit leaves every other rule as it was, and in the same order.
   claim without(rules, wanted.rule_name()) == without(old rules, wanted.rule_name())
+
+  claim if is_plan(old rules) {
+    match after_one(old rules, wanted) {
+      some(expected) => succeeds and rules == expected
+      none => fails
+    }
+  }
+
+  claim if is_plan(old rules) and succeeds { is_plan(rules) }
 
   match wanted {
     :insert(Insertion { rule, before }) => {
@@ -77,10 +106,19 @@ fn apply_one(edit rules: List<Rule>, wanted: Edit) {
   }
 }
 
-spec fn without(rules: [Rule], name: Str) -> [Rule] { rules.filter(rule => rule.name != name) }
-
 fn put_in(edit rules: List<Rule>, rule: Rule, before: Name?) {
   claim without(rules, rule.name) == without(old rules, rule.name)
+  claim match placed(old rules, rule, before) {
+    some(expected) => succeeds and rules == expected
+    none => fails
+  }
+
+  claim if succeeds
+      and is_plan(old rules)
+      and (old rules).size < 1_000
+      and rule_called(old rules, rule.name) is none {
+    is_plan(rules)
+  }
 
   next = before else return rules.push(rule)
   at = rules.find_where(other => other.name == next) else fail Problem.no_such_place
@@ -90,6 +128,13 @@ fn put_in(edit rules: List<Rule>, rule: Rule, before: Name?) {
 fn take_out(edit rules: List<Rule>, name: Name) -> Rule {
   claim without(rules, name) == without(old rules, name)
   claim if succeeds { result.name == name }
+  claim if rule_called(old rules, name) is some(rule) { succeeds and result == rule } else { fails }
+  claim if succeeds and is_plan(old rules) {
+    rules == without(old rules, name)
+      and is_plan(rules)
+      and rules.size < 1_000
+      and rule_called(rules, name) is none
+  }
 
   rules.remove(position(rules, name))
 }
@@ -108,4 +153,80 @@ fn Revised.applied_to(self, rule: Rule) -> Rule {
     prepend: @prepend else rule.prepend,
     destination: @destination else rule.destination,
   }
+}
+
+// What edits mean. Only claims use the rest of this file.
+
+// A plan has at most 1,000 rules, and no two have the same name.
+pub spec fn is_plan(rules: [Rule]) -> Bool {
+  rules.size <= 1_000 and every i in 0..rules.size {
+    every j in 0..i { rules[j].name != rules[i].name }
+  }
+}
+
+// The plan that the edits make, or none if one of them doesn't apply.
+pub spec fn after_all(base: [Rule], edits: [Edit]) -> [Rule]? {
+  last = edits.last() else return base
+  earlier = after_all(base, edits[..edits.size - 1]) else return none
+  after_one(earlier, last)
+}
+
+spec fn after_one(rules: [Rule], wanted: Edit) -> [Rule]? {
+  match wanted {
+    :insert(Insertion { rule, before }) => if rule_called(rules, rule.name) is none
+        and rules.size < 1_000 {
+      placed(rules, rule, before)
+    } else {
+      none
+    }
+    :remove(Removal { name }) => if rule_called(rules, name) is none {
+      none
+    } else {
+      without(rules, name)
+    }
+    :move(Move { name, before }) => if rule_called(rules, name) is some(rule) {
+      placed(without(rules, name), rule, before)
+    } else {
+      none
+    }
+    :change(revised) => changed(rules, revised)
+  }
+}
+
+// The rule goes just ahead of the one called `before`, or else last.
+spec fn placed(rules: [Rule], rule: Rule, before: Name?) -> [Rule]? {
+  next = before else return rules + [rule]
+  at = rules.find_where(other => other.name == next) else return none
+  rules[..at] + [rule] + rules[at..]
+}
+
+// The rule keeps its name, its place, and each field that the edit leaves out.
+spec fn changed(rules: [Rule], revised: Revised) -> [Rule]? {
+  at = rules.find_where(rule => rule.name == revised.name) else return none
+  rule = rules[at]
+  new_pattern = revised.pattern else rule.pattern
+  strip = revised.strip else rule.strip
+  if strip > new_pattern.length() { return none }
+  rules.with_item_at(at, Rule {
+    ..rule,
+    pattern: new_pattern,
+    strip,
+    prepend: revised.prepend else rule.prepend,
+    destination: revised.destination else rule.destination,
+  })
+}
+
+spec fn rule_called(rules: [Rule], name: Str) -> Rule? {
+  rules.first_where(rule => rule.name == name)
+}
+
+spec fn without(rules: [Rule], name: Str) -> [Rule] { rules.filter(rule => rule.name != name) }
+
+spec fn untouched(rules: [Rule], edits: [Edit]) -> [Rule] {
+  rules.filter(rule => every wanted in edits { wanted.rule_name() != rule.name })
+}
+
+proof fn named_rule_is_left_out(rules: [Rule], edits: [Edit], at: Int) {
+  require 0 <= at < edits.size
+  claim untouched(rules, edits) == untouched(without(rules, edits[at].rule_name()), edits)
 }
