@@ -62,6 +62,7 @@ pub State is saved_state.Stored {
   fn rules(before: State, after: State, edit tx: Tx) {
     // A new table won't compile until it's listed here.
     State { test_numbers, test_numbers_version: _, proposals, revisions } = after
+    works_on_plan = tx.role == Role.administrator.rank or tx.role == Role.reviewer.rank
 
     kept_authorship = tx.keeps_rule(
       "a proposal is made by an administrator, in their own name",
@@ -70,6 +71,42 @@ pub State is saved_state.Stored {
       }),
     )
     proved require kept_authorship
+
+    kept_proposals = tx.keeps_rule(
+      "a proposal is never removed, and keeps its title, author, date and edits",
+      proposals.all_changes(before.proposals, (_, earlier, later) => {
+        first = earlier else return true
+        changed = later else return false
+        changed.title == first.title
+          and changed.author == first.author
+          and changed.created_at == first.created_at
+          and changed.edits == first.edits
+      }),
+    )
+    proved require kept_proposals
+
+    kept_bases = tx.keeps_rule(
+      "an open proposal's base and rules change only as it's re-evaluated against the current revision",
+      proposals.all_changes(before.proposals, (_, earlier, later) => {
+        first = earlier else return true
+        changed = later else return true
+        if changed.base == first.base { return changed.rules == first.rules }
+        changed.base == before.revisions.size() and changed.decision is none and works_on_plan
+      }),
+    )
+    proved require kept_bases
+
+    kept_deciders = tx.keeps_rule(
+      "a decision is made on a stored proposal by a reviewer, and says who and when",
+      proposals.all_changes(before.proposals, (_, earlier, later) => {
+        decision = later?.decision else return true
+        earlier is not none
+          and tx.role == Role.reviewer.rank
+          and decision.reviewer == tx.user_id
+          and decision.at == tx.now
+      }),
+    )
+    proved require kept_deciders
 
     kept_decisions = tx.keeps_rule(
       "a decided proposal never changes",

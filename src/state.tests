@@ -52,8 +52,8 @@ fn with_proposal(proposal: Proposal) -> State {
   state
 }
 
-fn decide(edit state: State, verdict: Verdict) {
-  decision = Decision { verdict, reviewer: "rex", at: Moment.epoch(), comment: "" }
+fn decide(edit state: State, verdict: Verdict, reviewer: Str = "rex", at: Moment = Moment.epoch()) {
+  decision = Decision { verdict, reviewer, at, comment: "" }
   _ = state.proposals.update("p", proposal => { proposal.decision = decision })
 }
 
@@ -92,4 +92,75 @@ test "decisions and revisions are final" {
   expect not is_allowed(state, :reviewer, after => decide(edit after, :rejected))
   expect not is_allowed(state, :reviewer, after => after.proposals.remove("p"))
   expect not is_allowed(state, :reviewer, after => after.revisions.remove(1))
+}
+
+test "an open proposal isn't rewritten or removed" {
+  (open, role) = (proposal_by("ada"), each(Role.all))
+  rewritten = each(
+    Proposal { ..open, title: "Harmless" },
+    Proposal { ..open, author: "rex" },
+    Proposal { ..open, created_at: Moment.epoch() + 1s },
+    Proposal { ..open, edits: open.edits + [:move(edits.Move { name: "emergency" })] },
+    Proposal { ..open, rules: [] },
+  )
+
+  expect not is_allowed(with_proposal(open), role, after => after.proposals.put("p", rewritten))
+  expect not is_allowed(with_proposal(open), role, after => after.proposals.remove("p"))
+}
+
+test "a rejection takes a reviewer, and says who made it and when" {
+  (role, named, delay) = (each(Role.all), each("rex", "sue"), each(0s, 1s))
+  state = with_proposal(proposal_by("ada"))
+  expect is_allowed(
+    state,
+    role,
+    after => decide(edit after, :rejected, named, Moment.epoch() + delay),
+  ) == (role is :reviewer and named == "rex" and delay == 0s)
+}
+
+test "a proposal doesn't start out decided" {
+  expect not is_allowed(State {}, each(Role.all), after => {
+    after.proposals.put("p", proposal_by("rex"))
+    decide(edit after, :rejected)
+  })
+}
+
+fn fax(number: Int) -> Rule { samples.trunk_rule("fax-{number}", "5{number}", "fax") }
+
+// The proposal "p" is on revision 0, and two revisions have each added a fax rule since.
+fn two_revisions_later() -> State {
+  var state = with_proposal(proposal_by("ada"))
+  for number in 1..=2 {
+    state.proposals.put("fax-{number}", Proposal {
+      ..proposal_by("ada", number - 1),
+      edits: [:insert(edits.Insertion { rule: fax(number) })],
+      rules: List.filled_by(number, i => fax(i + 1)),
+      decision: Decision { verdict: :approved, reviewer: "rex", at: Moment.epoch(), comment: "" },
+    })
+
+    state.revisions.put(number, "fax-{number}")
+  }
+
+  state
+}
+
+fn reevaluate(edit state: State, base: RevisionNumber) {
+  faxes = List.filled_by(base, i => fax(i + 1))
+  _ = state.proposals.update("p", proposal => {
+    proposal.base = base
+    proposal.rules = faxes + proposal.rules
+  })
+}
+
+test "an administrator or a reviewer re-evaluates, and only against the current revision" {
+  (role, base) = (each(Role.all), each(1..4))
+  expect is_allowed(two_revisions_later(), role, after => reevaluate(edit after, base))
+    == (role is not :owner and base == 2)
+}
+
+test "a proposal isn't re-evaluated and decided in one step" {
+  expect not is_allowed(two_revisions_later(), :reviewer, after => {
+    reevaluate(edit after, 2)
+    decide(edit after, :rejected)
+  })
 }
