@@ -3,6 +3,7 @@ import server/saved_state { Tx }
 import server/store
 import ./access { Role }
 import ./digits { Number }
+import ./edits
 import ./impact { Label, TestNumber }
 import ./proposal { Grounds, Proposal, RevisionNumber }
 import ./routing { Rule }
@@ -47,6 +48,11 @@ pub fn State.rules_at(self, revision: RevisionNumber) -> List<Rule>? {
   if revision == 0 { return List<Rule>() }
   id = try @revisions.get(revision)
   (@proposals.get(id) else panic("a revision's proposal is never removed")).rules
+}
+
+fn State.is_evaluated(self, proposal: Proposal) -> Bool {
+  base_rules = @rules_at(proposal.base) else return false
+  (edits.apply(base_rules, proposal.edits) catch _ { return false }) == proposal.rules
 }
 
 pub State is saved_state.Stored {
@@ -95,6 +101,18 @@ pub State is saved_state.Stored {
       }),
     )
     proved require kept_bases
+
+    // Otherwise, approving a proposal could undo the revisions that came before it.
+    kept_plans = tx.keeps_rule(
+      "a proposal's rules are what its edits make of its base",
+      proposals.all_changes(before.proposals, (_, earlier, later) => {
+        changed = later else return true
+
+        // With the same base, the two rules above keep its edits and its rules as they were.
+        earlier?.base == some(changed.base) or before.is_evaluated(changed)
+      }),
+    )
+    proved require kept_plans
 
     kept_deciders = tx.keeps_rule(
       "a decision is made on a stored proposal by a reviewer, and says who and when",

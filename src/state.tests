@@ -164,3 +164,27 @@ test "a proposal isn't re-evaluated and decided in one step" {
     decide(edit after, :rejected)
   })
 }
+
+test "a re-evaluation can't just move the base, which would undo the revisions in between" {
+  expect not is_allowed(two_revisions_later(), :administrator, after => {
+    _ = after.proposals.update("p", proposal => { proposal.base = 2 })
+  })
+}
+
+test "a new proposal's rules are what its edits make of a revision" {
+  honest = Proposal { ..proposal_by("rex", 1), rules: [fax(1)] + proposal_by("rex").rules }
+  proposal = each(
+    honest,
+    Proposal { ..honest, rules: honest.rules.reversed() },
+    Proposal { ..honest, rules: honest.rules + [fax(9)] },
+    Proposal { ..honest, base: 2 },
+    Proposal { ..honest, base: 3 },
+    Proposal { ..honest, edits: honest.edits + honest.edits },
+  )
+
+  expect is_allowed(
+    two_revisions_later(),
+    :administrator,
+    after => after.proposals.put("q", proposal),
+  ) == (proposal == honest)
+}
