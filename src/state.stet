@@ -45,6 +45,8 @@ pub fn State.grounds(self) -> Grounds {
 
 // Returns none if there's no such revision.
 pub fn State.rules_at(self, revision: RevisionNumber) -> List<Rule>? {
+  claim result == @plan_at(revision)
+
   if revision == 0 { return List<Rule>() }
   id = try @revisions.get(revision)
   (@proposals.get(id) else panic("a revision's proposal is never removed")).rules
@@ -175,5 +177,59 @@ pub State is saved_state.Stored {
       test_numbers.size() <= max_test_numbers,
       message: "There can be at most 10,000 test numbers.",
     )
+
+    // Only tests skip proofs, to break a rule on purpose.
+    if not tx.skips_proof {
+      proved require if before.is_valid() { after.is_valid() }
+    }
   }
+}
+
+// The rules above are about one change. What follows is what they add up to over a desk's history.
+
+// Revision 0 is empty, and each later one has the rules of the proposal that became it.
+pub spec fn State.plan_at(self, revision: Int) -> [Rule]? {
+  if revision == 0 { return [] }
+  id = @revisions.row(revision) else return none
+  proposal = @proposals.row(id) else return none
+  proposal.rules
+}
+
+spec fn State.is_valid(self) -> Bool {
+  (every id: Text {
+    if @proposals.row(id) is some(proposal) { @is_sound(proposal) }
+  })
+    and every number: Int {
+      match @revisions.row(number) {
+        some(id) => 1 <= number <= @revisions.size() and @is_approved_as(id, number)
+        none => not 1 <= number <= @revisions.size()
+      }
+    }
+}
+
+spec fn State.is_sound(self, proposal: Proposal) -> Bool {
+  edits.is_plan(proposal.rules)
+    and @plan_at(proposal.base) is some(base)
+    and edits.after_all(base, proposal.edits) == some(proposal.rules)
+}
+
+spec fn State.is_approved_as(self, id: Text, number: Int) -> Bool {
+  @proposals.row(id) is some(proposal)
+    and proposal.base == number - 1
+    and proposal.decision is some(decision)
+    and decision.verdict is :approved
+    and decision.reviewer != proposal.author
+}
+
+pub proof fn new_state_is_valid() { claim State {}.is_valid() }
+
+// No approval loses another's work: each revision is the one before it, with one proposal's edits.
+pub proof fn revisions_build_on_each_other(state: State, number: Int) {
+  require state.is_valid(), 1 <= number <= state.revisions.size()
+  claim state.revisions.row(number) is some(id)
+    and state.proposals.row(id) is some(proposal)
+    and state.plan_at(number - 1) is some(earlier)
+    and state.plan_at(number) is some(later)
+    and edits.after_all(earlier, proposal.edits) == some(later)
+    and edits.is_plan(later)
 }
