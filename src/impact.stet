@@ -21,6 +21,8 @@ pub fn changes(base: [Rule], proposed: [Rule], numbers: [TestNumber]) -> List<Ch
       and change.after == route(proposed, change.tested.number)
   }
 
+  claim if is_in_order(numbers) { is_in_order(result.map(change => change.tested)) }
+
   var found = List<Change>()
   for tested in numbers {
     (before, after) = (route(base, tested.number), route(proposed, tested.number))
@@ -39,8 +41,15 @@ fn is_same_call(before: Route?, after: Route?) -> Bool {
   }
 }
 
-spec fn differs(before: Route?, after: Route?) -> Bool {
+pub spec fn differs(before: Route?, after: Route?) -> Bool {
   before?.destination != after?.destination or before?.digits != after?.digits
+}
+
+// The numbers rise as text, so none comes twice.
+pub spec fn is_in_order(numbers: [TestNumber]) -> Bool {
+  every i in 0..numbers.size {
+    every j in 0..i { numbers[j].number < numbers[i].number }
+  }
 }
 
 // A number that isn't on the list is never sent anywhere new, or with other digits.

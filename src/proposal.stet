@@ -39,6 +39,10 @@ pub type Status = awaiting_review | out_of_date | approved | rejected
 pub Status is Json
 
 pub fn Proposal.status(self, current_revision: Int) -> Status {
+  claim (result is :awaiting_review) == (@decision is none and @base == current_revision)
+  claim (result is :approved) == (@decision?.verdict == some(:approved))
+  claim (result is :rejected) == (@decision?.verdict == some(:rejected))
+
   match @decision?.verdict {
     some(:approved) => :approved
     some(:rejected) => :rejected

@@ -1,8 +1,9 @@
 // What a reviewer needs to judge a proposal. Its page, its download and its JSON all show this.
 import error
-import ./impact { Change }
+import ./digits { Number }
+import ./impact { Change, differs }
 import ./proposal { Proposal, Status }
-import ./routing { Rule }
+import ./routing { route, Rule }
 import ./state { State }
 
 pub data Review {
@@ -18,6 +19,43 @@ pub data Review {
 
 // The list is worked out on each read, so it always covers the test numbers that are stored now.
 pub fn of(state: State, id: Str) -> Review {
+  claim succeeds == (state.proposals.row(id) is not none)
+
+  // It's this proposal's, judged against its own base, and says which test numbers it covers.
+  claim if succeeds {
+    result.id == id
+      and state.proposals.row(id) == some(result.proposal)
+      and state.plan_at(result.proposal.base) == some(result.base_rules)
+      and result.current_revision == state.revisions.size()
+      and result.status == result.proposal.status(state.revisions.size())
+      and result.test_numbers_version == state.test_numbers_version
+      and result.tested_count == state.test_numbers.size()
+  }
+
+  // No stored number that would change is left out.
+  claim if succeeds {
+    every number: Number {
+      if state.test_numbers.row(number) is not none
+          and differs(route(result.base_rules, number), route(result.proposal.rules, number)) {
+        any change in result.changes { change.tested.number == number }
+      }
+    }
+  }
+
+  // Each line is a stored number that would change, with its own label and routes.
+  claim if succeeds {
+    every change in result.changes {
+      state.test_numbers.row(change.tested.number) == some(change.tested.label)
+        and change.before == route(result.base_rules, change.tested.number)
+        and change.after == route(result.proposal.rules, change.tested.number)
+        and differs(change.before, change.after)
+    }
+  }
+
+  claim if succeeds {
+    impact.is_in_order(result.changes.map(change => change.tested))
+  }
+
   proposal = error.found(state.proposals.get(id))
   base_rules = state.rules_at(proposal.base) else panic("a proposal's base is a revision")
   changes = impact.changes(base_rules, proposal.rules, state.all_test_numbers())

@@ -22,7 +22,7 @@ pub ProposalIndexes is store.Indexes<Text, Proposal> {
 
 pub type State {
   pub test_numbers: store.Table<Number, Label> = store.Table(),
-  test_numbers_version: Int = 0,  // It goes up whenever they change.
+  pub readonly test_numbers_version: Int = 0,  // It goes up whenever they change.
   pub proposals: store.Table<Text, Proposal, store.InMemory, ProposalIndexes> = store.Table(),
   // The id of the proposal that became each revision, from 1 on.
   pub revisions: store.Table<Int, Text> = store.Table(),
@@ -34,6 +34,12 @@ pub const database = saved_state.Database<State>.new()
 
 // In the order of their digits, as text.
 pub fn State.all_test_numbers(self) -> List<TestNumber> {
+  claim impact.is_in_order(result)
+  claim every tested in result { @test_numbers.row(tested.number) == some(tested.label) }
+  claim every number: Number {
+    if @test_numbers.row(number) is some(label) { result.has(TestNumber { number, label }) }
+  }
+
   @test_numbers.all().to_list().map(((number, label)) => TestNumber { number, label })
 }
 
