@@ -8,7 +8,7 @@ import ./access
 import ./edits
 import ./notices
 import ./proposal { Comment, Decision, Grounds, Refusal, Verdict }
-import ./state { database }
+import ./state { database, State }
 
 pub fn add_routes(edit router: http.Router<Text>) {
   router.write("POST /proposals/:id/approve", approve)
@@ -20,17 +20,17 @@ pub fn add_routes(edit router: http.Router<Text>) {
 data Approval is http.Form { base: Int, test_numbers_version: Int, comment: Comment = "" }
 
 fn approve(caller: SignedIn<Text>, request: Request, id: Str, form: Approval) -> Response {
+  // What's checked is what the reviewer sent, and never the desk's own grounds.
+  claim before State.approve(_, approved, grounds, _) {
+    approved == id
+      and grounds.revision == form.base
+      and grounds.test_numbers_version == form.test_numbers_version
+  }
+
   seen = Grounds { revision: form.base, test_numbers_version: form.test_numbers_version }
   database.write(request, caller, (state, tx) => {
     access.permit(tx.role, :decide)
-    var proposal = error.found(state.proposals.get(id))
-    if proposal.approval_refusal(tx.user_id, seen, state.grounds()) is some(refusal) {
-      fail conflict(refusal)
-    }
-
-    proposal.decision = decision(tx, :approved, form.comment)
-    state.proposals.put(id, proposal)
-    state.revisions.insert(state.current_revision() + 1, id)
+    state.approve(id, seen, decision(tx, :approved, form.comment))
     http.redirect("/proposals/{id}")
   })
 }
@@ -42,7 +42,7 @@ fn reject(caller: SignedIn<Text>, request: Request, id: Str, form: Rejection) ->
   database.write(request, caller, (state, tx) => {
     access.permit(tx.role, :decide)
     var proposal = error.found(state.proposals.get(id))
-    if proposal.decision is not none { fail conflict(:decided) }
+    if proposal.decision is not none { fail Refusal.decided.conflict() }
     proposal.decision = decision(tx, :rejected, form.comment)
     state.proposals.put(id, proposal)
     http.redirect("/proposals/{id}")
@@ -54,7 +54,7 @@ fn reevaluate(caller: SignedIn<Text>, request: Request, id: Str) -> Response {
   database.write(request, caller, (state, tx) => {
     access.permit(tx.role, :reevaluate)
     var proposal = error.found(state.proposals.get(id))
-    if proposal.decision is not none { fail conflict(:decided) }
+    if proposal.decision is not none { fail Refusal.decided.conflict() }
 
     current = state.current_revision()
     if proposal.base != current {
@@ -78,5 +78,3 @@ fn reevaluate(caller: SignedIn<Text>, request: Request, id: Str) -> Response {
 fn decision(tx: Tx, verdict: Verdict, comment: Comment) -> Decision {
   Decision { verdict, reviewer: tx.user_id, at: tx.now, comment }
 }
-
-fn conflict(refusal: Refusal) -> error.Error { error.conflict("{refusal.explanation}") }

@@ -1,5 +1,5 @@
 import tasks
-import server/scenarios { anonymous }
+import server/scenarios { anonymous, kill, start }
 import ./scenes {
   approve_as_read, change_standing, changed_numbers, first_edits, join, log_in, open_desk,
   request_reevaluation, seen_by, status_of, submit, try_submit, with_server,
@@ -64,6 +64,44 @@ test "an approval is refused if the test numbers have changed since its list was
     expect ada.post("/api/test-numbers", `{"numbers":[{"number":"999"}]}`).status() == 204
     expect rex.post("/proposals/{id}/approve", seen, :form).status() == 409
     expect approve_as_read(rex, id).status() == 303
+  })
+}
+
+test "an approval is refused if a test number was removed since, even if it's put back" {
+  with_server(() => {
+    (ada, rex) = open_desk()
+    id = submit(ada, 0, first_edits)
+    seen = seen_by(rex, id)
+
+    // The list has 911, and doesn't have 5.
+    (number, label) = each(("911", "Emergency"), ("5", "Nowhere"))
+    expect rex.delete("/api/test-numbers/{number}").status() == 204
+    refused = rex.post("/proposals/{id}/approve", seen, :form)
+    expect refused.status() == 409 and refused.contains("Reload")
+
+    again = "\{\"numbers\":[\{\"number\":\"{number}\",\"label\":\"{label}\"}]}"
+    expect rex.post("/api/test-numbers", again).status() == 204
+    kill()
+    start([])
+    expect rex.post("/proposals/{id}/approve", seen, :form).status() == 409
+    expect rex.get("/api/plan").int_at("revision") == 0
+    expect approve_as_read(rex, id).status() == 303
+  })
+}
+
+test "a page isn't put out of date by what leaves its list alone" {
+  with_server(() => {
+    (ada, rex) = open_desk()
+    id = submit(ada, 0, first_edits)
+    seen = seen_by(rex, id)
+
+    expect ada.post("/api/test-numbers", `{"numbers":[]}`).status() == 204
+    expect ada.post("/api/test-numbers", `{"numbers":[{"number":"7"},{"number":"911"}]}`).status()
+      == 409
+    expect rex.delete("/api/test-numbers/7").status() == 404
+    expect request_reevaluation(ada, id).status() == 303
+    expect rex.post("/proposals/{submit(ada, 0, first_edits)}/reject", "", :form).status() == 303
+    expect rex.post("/proposals/{id}/approve", seen, :form).status() == 303
   })
 }
 

@@ -23,8 +23,11 @@ import ./people
 import ./proposal_page
 import ./proposals
 import ./revisions
-import ./state { database }
+import ./state { database, State }
 import ./test_numbers
+
+// No other route can approve without the form that says which list was read.
+claim never uses State.approve except [decisions.approve]
 
 const member_options = members.Options { names: :confirmed_emails, token_transport: :cookie }
 

@@ -1,4 +1,5 @@
 // A proposal to edit the dial plan, and when it may be approved.
+import error
 import json { Json }
 import ./edits { Edit }
 import ./routing { Rule }
@@ -60,6 +61,8 @@ pub table Refusal  | explanation: Literal {
   base_out_of_date | "The dial plan has changed, so this proposal has to be re-evaluated first."
   list_out_of_date | "The list may have changed since you read it. Reload the proposal's page."
 }
+
+pub fn Refusal.conflict(self) -> error.Error { error.conflict("{@explanation}") }
 
 // `seen` is the grounds of the list that the reviewer read, and `now` is the desk's.
 pub fn Proposal.approval_refusal(self, reviewer: Str, seen: Grounds, now: Grounds) -> Refusal? {

@@ -1,11 +1,12 @@
 // The stored data, and the rules that every change to it has to pass.
+import error
 import server/saved_state { Tx }
 import server/store
 import ./access { Role }
 import ./digits { Number }
 import ./edits
 import ./impact { Label, TestNumber }
-import ./proposal { Grounds, Proposal, RevisionNumber }
+import ./proposal { Decision, Grounds, Proposal, RevisionNumber }
 import ./routing { Rule }
 
 pub const max_test_numbers = 10_000
@@ -24,8 +25,8 @@ pub type State {
   pub test_numbers: store.Table<Number, Label> = store.Table(),
   pub readonly test_numbers_version: Int = 0,  // It goes up whenever they change.
   pub proposals: store.Table<Text, Proposal, store.InMemory, ProposalIndexes> = store.Table(),
-  // The id of the proposal that became each revision, from 1 on.
-  pub revisions: store.Table<Int, Text> = store.Table(),
+  // The id of the proposal that became each revision, from 1 on. Only `approve` adds one.
+  pub readonly revisions: store.Table<Int, Text> = store.Table(),
 }
 
 pub State is store.Tables
@@ -56,6 +57,34 @@ pub fn State.rules_at(self, revision: RevisionNumber) -> List<Rule>? {
   if revision == 0 { return List<Rule>() }
   id = try @revisions.get(revision)
   (@proposals.get(id) else panic("a revision's proposal is never removed")).rules
+}
+
+// Makes the proposal the next revision. `seen` is the grounds of the list that the reviewer read.
+pub fn State.approve(edit self, id: Str, seen: Grounds, decision: Decision) {
+  proved require decision.verdict is :approved
+  claim succeeds
+    == ((old @proposals).row(id) is some(open)
+      and open.decision is none
+      and open.author != decision.reviewer
+      and open.base == (old @revisions).size()
+      and seen.revision == open.base
+      and seen.test_numbers_version == old @test_numbers_version)
+
+  claim if succeeds {
+    @revisions.row((old @revisions).size() + 1) == some(id)
+      and @proposals.row(id)?.decision == some(decision)
+  }
+
+  claim if fails { identical(self, old self) }
+
+  var proposal = error.found(@proposals.get(id))
+  if proposal.approval_refusal(decision.reviewer, seen, @grounds()) is some(refusal) {
+    fail refusal.conflict()
+  }
+
+  proposal.decision = decision
+  @proposals.put(id, proposal)
+  @revisions.insert(@current_revision() + 1, id)
 }
 
 fn State.is_evaluated(self, proposal: Proposal) -> Bool {
