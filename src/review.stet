@@ -2,7 +2,7 @@
 import error
 import ./digits { Number }
 import ./impact { Change, differs }
-import ./proposal { Proposal, Status }
+import ./proposal { Grounds, Proposal, Status }
 import ./routing { route, Rule }
 import ./state { State }
 
@@ -68,5 +68,23 @@ pub fn of(state: State, id: Str) -> Review {
     base_rules,
     tested_count: state.test_numbers.size(),
     changes,
+  }
+}
+
+// A reviewer never approves a change that they weren't shown. Whatever has happened since they read
+// a list, if an approval with its grounds passes, then the list had all that the approval changes.
+pub proof fn what_is_approved_was_read(earlier: State, now: State, id: Str, reviewer: Str) {
+  require now.follows(earlier)
+  claim if of(earlier, id) returns shown and of(now, id) returns actual {
+    seen = Grounds {
+      revision: shown.proposal.base,
+      test_numbers_version: shown.test_numbers_version,
+    }
+
+    if actual.proposal.approval_refusal(reviewer, seen, now.grounds()) is none {
+      actual.proposal.rules == shown.proposal.rules
+        and actual.base_rules == shown.base_rules
+        and every change in actual.changes { shown.changes.has(change) }
+    }
   }
 }

@@ -104,7 +104,7 @@ pub State is saved_state.Stored {
 
   fn rules(before: State, after: State, edit tx: Tx) {
     // A new table won't compile until it's listed here.
-    State { test_numbers, test_numbers_version: _, proposals, revisions } = after
+    State { test_numbers, test_numbers_version, proposals, revisions } = after
     works_on_plan = tx.role == Role.administrator.rank or tx.role == Role.reviewer.rank
 
     kept_authorship = tx.keeps_rule(
@@ -207,6 +207,20 @@ pub State is saved_state.Stored {
     )
     proved require kept_test_numbers
 
+    kept_adders = tx.keeps_rule(
+      "only an administrator or a reviewer adds a test number",
+      test_numbers.all_changes(before.test_numbers, (_, _, _) => works_on_plan),
+    )
+    proved require kept_adders
+
+    kept_version = tx.keeps_rule(
+      "the test numbers' version goes up whenever they change, and never goes down",
+      test_numbers_version > before.test_numbers_version
+        or test_numbers_version == before.test_numbers_version
+          and test_numbers.all_changes(before.test_numbers, (_, _, _) => false),
+    )
+    proved require kept_version
+
     tx.guard_rule(
       "there are at most 10,000 test numbers",
       test_numbers.size() <= max_test_numbers,
@@ -216,6 +230,7 @@ pub State is saved_state.Stored {
     // Only tests skip proofs, to break a rule on purpose.
     if not tx.skips_proof {
       proved require if before.is_valid() { after.is_valid() }
+      proved require if before.is_valid() { after.follows(before) }
     }
   }
 }
@@ -230,7 +245,7 @@ pub spec fn State.plan_at(self, revision: Int) -> [Rule]? {
   proposal.rules
 }
 
-spec fn State.is_valid(self) -> Bool {
+pub spec fn State.is_valid(self) -> Bool {
   (every id: Text {
     if @proposals.row(id) is some(proposal) { @is_sound(proposal) }
   })
@@ -267,4 +282,31 @@ pub proof fn revisions_build_on_each_other(state: State, number: Int) {
     and state.plan_at(number) is some(later)
     and edits.after_all(earlier, proposal.edits) == some(later)
     and edits.is_plan(later)
+}
+
+// How a desk compares with itself at any earlier time. Its grounds only move forward, and as long
+// as they stand still, so does what they stand for.
+pub spec fn State.follows(self, earlier: State) -> Bool {
+  @test_numbers_version >= earlier.test_numbers_version
+    and (if @test_numbers_version == earlier.test_numbers_version {
+      every number: Number {
+        @test_numbers.row(number) == earlier.test_numbers.row(number)
+      }
+    })
+    and (every revision: Int {
+      if earlier.plan_at(revision) is some(rules) { @plan_at(revision) == some(rules) }
+    })
+    and every id: Text {
+      if earlier.proposals.row(id) is some(first) {
+        @proposals.row(id) is some(later)
+          and later.base >= first.base
+          and if later.base == first.base { later.rules == first.rules }
+      }
+    }
+}
+
+// `State.rules` has this of one change, so it's true after any number of them.
+pub proof fn following_adds_up(first: State, second: State, third: State) {
+  claim first.follows(first)
+  claim if second.follows(first) and third.follows(second) { third.follows(first) }
 }

@@ -23,6 +23,26 @@ test "only a reviewer removes a test number" {
   expect is_allowed(state, role, after => after.test_numbers.remove("0")) == (role is :reviewer)
 }
 
+test "only an administrator or a reviewer adds a test number" {
+  role = each(Role.all)
+  expect is_allowed(State {}, role, after => add_test_numbers(edit after, 1))
+    == (role is not :owner)
+}
+
+// The rules run after `add_to_change`, which adds 1 if the numbers changed. So starting from 4
+// leaves the version at 5 with a change, and at 4 without one.
+test "the version can't stay as it was when test numbers change, or go down" {
+  var state = State { test_numbers_version: 5 }
+  add_test_numbers(edit state, 1)
+  (step, version) = (each("none", "add", "relabel", "remove"), each(4, 5))
+  expect is_allowed(state, :reviewer, after => {
+    if step == "add" { after.test_numbers.put("911", "") }
+    if step == "relabel" { after.test_numbers.put("0", "Operator") }
+    if step == "remove" { after.test_numbers.remove("0") }
+    after.test_numbers_version = version
+  }) == (version == 5)
+}
+
 test "there are at most 10,000 test numbers" {
   expect is_allowed(State {}, :reviewer, after => add_test_numbers(edit after, 10_000))
   expect not is_allowed(State {}, :reviewer, after => add_test_numbers(edit after, 10_001))

@@ -39,6 +39,9 @@ fn store_all(edit stored: store.Table<Number, Label>, numbers: [TestNumber]) {
     if (old stored).row(number) is some(label) { stored.row(number) == some(label) }
   }
 
+  // It's all one change to the table, as the proofs of `State.rules` need to know.
+  claim stored.has_same_origin(old stored)
+
   for index, entry in numbers {
     if stored.has(entry.number) {
       fail error.conflict("numbers[{index}] is already a test number", code: "duplicate_number")
