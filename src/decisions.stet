@@ -52,6 +52,13 @@ fn reject(caller: SignedIn<Text>, request: Request, id: Str, form: Rejection) ->
 // Makes the current revision the proposal's base. If it already is, nothing changes.
 fn reevaluate(caller: SignedIn<Text>, request: Request, id: Str) -> Response {
   database.write(request, caller, (state, tx) => {
+    // A new base is never saved without its notices.
+    claim if succeeds and state.proposals.row(id)?.base != (old state).proposals.row(id)?.base {
+      any notices.queue(_, queued_id, queued) returned _ {
+        queued_id == id and state.proposals.row(id) == some(queued)
+      }
+    }
+
     access.permit(tx.role, :reevaluate)
     var proposal = error.found(state.proposals.get(id))
     if proposal.decision is not none { fail Refusal.decided.conflict() }

@@ -7,7 +7,7 @@ import server/jobs
 import server/mail
 import server/members { Member }
 import server/saved_state { Tx }
-import ./access
+import ./access { Role }
 import ./mail_settings { MailSettings }
 import ./proposal { Proposal }
 import ./state { database }
@@ -29,18 +29,29 @@ pub fn add_sender(edit router: http.Router<Text>, site: MailSettings) {
 
 // Call this in the change that saves the proposal, so that a crash can't lose the mail.
 pub fn queue(edit tx: Tx, id: Str, proposal: Proposal) {
-  for member in tx.members.list().items {
+  // Every active reviewer but the author gets a notice of this proposal.
+  claim every member in (old tx).members.list().items {
     if is_awaited(member, proposal) {
-      Notices {}.add(edit tx, member.id, Notice {
-        reviewer: member.id,
-        proposal: id,
-        base: proposal.base,
-      })
+      add_notice(reviewer: member.id, id: id, base: proposal.base) called
     }
+  }
+
+  for member in tx.members.list().items {
+    if is_awaited(member, proposal) { add_notice(edit tx, member.id, id, proposal.base) }
   }
 }
 
+inline fn add_notice(edit tx: Tx, reviewer: Str, id: Str, base: Int) {
+  Notices {}.add(edit tx, reviewer, Notice { reviewer, proposal: id, base })
+}
+
 fn is_awaited(member: Member, proposal: Proposal) -> Bool {
+  claim result
+    == (proposal.decision is none
+      and member.role == Role.reviewer.rank
+      and not member.disabled
+      and member.id != proposal.author)
+
   proposal.decision is none
     and not member.disabled
     and access.may(member.role, :decide)
@@ -48,6 +59,14 @@ fn is_awaited(member: Member, proposal: Proposal) -> Bool {
 }
 
 fn send(job: jobs.Job<Notice>, site: MailSettings) {
+  // The mail goes to one person, whom a fresh check has found that the proposal still awaits.
+  claim before mail.try_send(_, sent) {
+    last is_awaited(checked, current) returned true
+      and current.base == job.value.base
+      and sent.to.size == 1
+      and sent.to[0].address.as_str() == checked.name
+  }
+
   notice = job.value
   proposal =
     database.state().proposals.get(notice.proposal) else panic("proposals are never removed")

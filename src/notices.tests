@@ -69,6 +69,66 @@ test "mail outlasts an outage and a power failure, unless it's no longer wanted"
   })
 }
 
+test "an author who has become a reviewer isn't mailed about their own proposal" {
+  with_server(() => {
+    (ada, rex) = open_desk()
+    bo = join("bo", "administrator")
+    id = submit(ada, 0, first_edits)
+    _ = approve_as_read(rex, submit(bo, 0, add_fax))
+    expect change_standing("ada", "reviewer").status() == 204
+    wait(20s)
+
+    since = checkpoint()
+    expect request_reevaluation(bo, id).status() == 303
+    expect await_mail(since, "rex").body.contains(id)
+    expect consistently(20s, () => mail_count(since) == 1)
+
+    // She is mailed about other people's.
+    other = submit(bo, 1, first_edits)
+    expect await_mail(since, "ada").body.contains(other)
+  })
+}
+
+test "queued mail is dropped for a reviewer who is made an administrator" {
+  with_server(() => {
+    (ada, _) = open_desk()
+    _ = join("sue", "reviewer")
+    set_peer("smtp", :down)
+    id = submit(ada, 0, first_edits)
+    wait(20s)
+    expect change_standing("sue", "administrator").status() == 204
+
+    since = checkpoint()
+    set_peer("smtp", :ok)
+    expect await_mail(since, "rex").body.contains(id)
+    wait(15m, jumps: 20)
+    expect mail_count(since) == 1
+  })
+}
+
+test "mail is still sent after the relay has been down for nearly three days" {
+  with_server(() => {
+    (ada, _) = open_desk()
+    set_peer("smtp", :down)
+    id = submit(ada, 0, first_edits)
+    wait(70h, jumps: 200)
+
+    since = checkpoint()
+    set_peer("smtp", :ok)
+    wait(2h, jumps: 20)
+    expect await_mail(since, "rex").body.contains(id) and mail_count(since) == 1
+  })
+}
+
+test "a reviewer whose address isn't ASCII is mailed" {
+  with_server(() => {
+    (ada, _) = (join("ada", "administrator"), join("zoë", "reviewer"))
+    since = checkpoint()
+    id = submit(ada, 0, first_edits)
+    expect await_mail(since, "zoë").body.contains(id)
+  })
+}
+
 test "whatever fails, a retried proposal is saved once, and the reviewer hears of it" {
   set_time_limit(5m)
   with_server(() => {

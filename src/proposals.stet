@@ -26,6 +26,11 @@ data Proposed is Json { id: Text }
 
 fn propose(caller: SignedIn<Text>, request: Request, new: NewProposal) -> Response {
   database.write(request, caller, (state, tx) => {
+    // A proposal is never saved without its notices.
+    claim if succeeds {
+      any notices.queue(_, id, queued) returned _ { state.proposals.row(id) == some(queued) }
+    }
+
     access.permit(tx.role, :propose)
     base_rules = error.check_field("base", state.rules_at(new.base), "isn't a revision")
     rules = edits.apply(base_rules, new.edits) catch misfit {
