@@ -32,6 +32,13 @@ claim never uses State.approve except [decisions.approve]
 const member_options = members.Options { names: :confirmed_emails, token_transport: :cookie }
 
 fn add_routes(edit router: http.Router<Text>, site: MailSettings) {
+  // A new route needs a sign-in, unless it's added to this list.
+  claim before http.Router.adds(_, route, _) {
+    route.entry is :credential | :staff
+      or route.text is "GET /login" | "POST /login" | "GET /forgot" | "POST /forgot"
+        | "GET /password" | "POST /password" | "GET /healthz"
+  }
+
   accounts.add_routes(edit router)
   passwords.add_routes(edit router, site)
   people.add_routes(edit router)

@@ -1,8 +1,12 @@
 // These tests find every route by themselves, including any that's added later.
 import server/access_test { Customer }
 import server/request_search
-import server/scenarios
-import ./scenes { approve_as_read, id_of, join, log_in, request_reevaluation, submit, with_server }
+import server/scenarios { anonymous, TestClient }
+import server/two_worlds
+import ./scenes {
+  approve_as_read, change_standing, first_edits, id_of, join, log_in, request_reevaluation, submit,
+  with_server,
+}
 
 with scenarios
 
@@ -50,4 +54,21 @@ test "each route refuses those who may not use it" {
 test "no sequence of requests breaks a rule, panics or gets a 500" (seed: request_search.Seed) {
   set_time_limit(5m)
   request_search.run(with_server, seed, set_up_team)
+}
+
+test "a stranger, or someone who is shut out, can't tell what the desk holds" {
+  set_time_limit(5m)
+  two_worlds.run(with_server, worlds => {
+    (ada, rex, sue) =
+      (join("ada", "administrator"), join("rex", "reviewer"), join("sue", "reviewer"))
+    expect change_standing("sue", "reviewer", is_active: false).status() == 204
+    id = submit(ada, 0, first_edits)
+    outsiders: List<TestClient> = [sue, anonymous()]
+    _ = worlds.secretly(owner: ada, outsiders: outsiders, () => {
+      _ = ada.post("/api/test-numbers", `{"numbers":[{"number":"911","label":"Emergency"}]}`)
+      approve_as_read(rex, submit(ada, 0, first_edits))
+    })
+
+    for outsider in outsiders { _ = request_reevaluation(outsider, id) }
+  })
 }

@@ -9,6 +9,8 @@ import ./access { Role }
 import ./state { database }
 
 pub fn add_routes(edit router: http.Router<Text>) {
+  claim before http.Router.adds(_, route, _) { route.entry is :staff }
+
   router.read("GET /api/people", list)
   router.write("POST /api/people", invite)
   router.write("PUT /api/people/:id", set_standing)
@@ -26,6 +28,8 @@ fn list(_: Staff<Text>) -> People { People { people: database.members().list().i
 
 // The person is mailed a link, by which they choose a password that the owner never sees.
 fn invite(owner: Staff<Text>, request: Request, invitation: Invitation) -> Response {
+  claim before members.set_role(_, _, rank, _, _) { is_below_owner(rank) }
+
   database.write(request, owner, (_, tx) => {
     member = password_reset.invite(edit tx, invitation.email, members.as_staff(owner), database)
     members.set_role(edit tx, member.id, invitation.role.rank, members.as_staff(owner), database)
@@ -37,6 +41,8 @@ data Standing is Json { role: GivenRole, is_active: Bool }
 
 // People are shut out and never removed, so that proposals and decisions keep their names.
 fn set_standing(owner: Staff<Text>, request: Request, id: Str, standing: Standing) -> Response {
+  claim before members.set_role(_, _, rank, _, _) { is_below_owner(rank) }
+
   database.write(request, owner, (_, tx) => {
     _ = error.found(tx.members.get(id))
     members.set_role(edit tx, id, standing.role.rank, members.as_staff(owner), database)
@@ -49,6 +55,9 @@ fn set_standing(owner: Staff<Text>, request: Request, id: Str, standing: Standin
     http.empty(204)
   })
 }
+
+// The server takes anyone of the owner's rank or more for staff.
+spec fn is_below_owner(rank: Int) -> Bool { rank < Role.owner.rank }
 
 fn view(member: members.Member) -> PersonView {
   role = access.role_of(member.role) else panic("a member gets a role as they're added")

@@ -1,5 +1,7 @@
-import server/scenarios { anonymous }
-import ./scenes { change_standing, id_of, join, log_in, send_invitation, try_log_in, with_server }
+import server/scenarios { anonymous, checkpoint, consistently }
+import ./scenes {
+  change_standing, id_of, join, log_in, mailed_code, send_invitation, try_log_in, with_server,
+}
 
 with scenarios
 
@@ -34,5 +36,38 @@ test "nobody changes their own role" {
     expect ada.put("/api/people/{id_of("ada")}", `{"role":"reviewer","is_active":true}`).status()
       == 403
     expect change_standing("owner", "reviewer").status() == 403
+  })
+}
+
+test "the owner can't make someone else an owner" {
+  with_server(() => {
+    ada = join("ada", "administrator")
+    people = log_in("owner").get("/api/people").body
+    refused = change_standing("ada", "owner", is_active: each(true, false))
+    expect refused.status() == 400 and refused.text_at("field") == "role"
+    expect log_in("owner").get("/api/people").body == people
+    expect ada.get("/api/people").status() == 403
+  })
+}
+
+test "someone who is shut out before they accept can't get in by their link" {
+  with_server(() => {
+    since = checkpoint()
+    expect send_invitation(log_in("owner"), "eve", "reviewer").status() == 201
+    form = "code={mailed_code(since, "eve")}&password=eve+password"
+    expect change_standing("eve", "reviewer", is_active: false).status() == 204
+    expect anonymous().post("/password", form, :form).status() == 403
+    expect try_log_in("eve", "eve+password").status() == 401
+  })
+}
+
+test "a stranger, or someone who is shut out, isn't mailed a way in" {
+  with_server(() => {
+    _ = join("rex", "reviewer")
+    expect change_standing("rex", "reviewer", is_active: false).status() == 204
+    since = checkpoint()
+    expect anonymous().post("/forgot", "email={each("eve", "rex")}@example.com", :form).status()
+      == 200
+    expect consistently(20s, () => since.outgoing_calls("MAIL").is_empty())
   })
 }
