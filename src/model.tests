@@ -1,0 +1,301 @@
+// Runs generated histories on the server, and on a plain model that's written from SPEC.md and
+// NOTES.md and shares no code with it. The proofs stop at `review.of`, so this is what checks that
+// the page, the CSV and the JSON each show the right list.
+import csv
+import server/scenarios { TestClient, kill, start }
+import ./scenes { join, request_reevaluation, seen_by, try_submit, with_server }
+
+with scenarios
+
+// There are few of each, so that rules overlap and edits collide.
+type RuleName = a | b | c
+type Trunk = east | west
+
+// These are in their order as text.
+table Dialed | digits: Str {
+  abroad     | "011"
+  branch     | "200"
+  short      | "91"
+  emergency  | "911"
+}
+
+table Shape | written: Str | matched: Str {
+  exact     | "911"        | "911"
+  national  | "NXX"        | "200 911"
+  any_three | "XXX"        | "011 200 911"
+  low       | "[0-2]XX"    | "011 200"
+  any_two   | "XX"         | "91"
+}
+
+data ModelRule { name: RuleName, shape: Shape, trunk: Trunk, is_prefixed: Bool }
+
+type ModelEdit =
+  | insert(ModelRule, RuleName?)
+  | remove(RuleName)
+  | move(RuleName, RuleName?)
+  | redirect(RuleName, Trunk)
+
+fn ModelEdit.json(self) -> Text {
+  match self {
+    :insert(rule, before) => "\{\"op\":\"insert\",\"rule\":{rule.json()}{place(before)}}"
+    :remove(name) => "\{\"op\":\"remove\",\"name\":\"{name.name}\"}"
+    :move(name, before) => "\{\"op\":\"move\",\"name\":\"{name.name}\"{place(before)}}"
+    :redirect(name, trunk) =>
+      "\{\"op\":\"change\",\"name\":\"{name.name}\",\"destination\":\{\"trunk\":\"{trunk.name}\"}}"
+  }
+}
+
+fn ModelRule.json(self) -> Text {
+  "\{\"name\":\"{@name.name}\",\"pattern\":\"{@shape.written}\",\"strip\":0,"
+    + "\"prepend\":\"{@prefix()}\",\"destination\":\{\"trunk\":\"{@trunk.name}\"}}"
+}
+
+fn ModelRule.prefix(self) -> Text {
+  if @is_prefixed { "8" } else { "" }
+}
+
+fn place(before: RuleName?) -> Text {
+  if before is some(next) { ",\"before\":\"{next.name}\"" } else { "" }
+}
+
+fn edited(base: [ModelRule], edits: [ModelEdit]) -> List<ModelRule>? {
+  var rules = copy base
+  for wanted in edits {
+    match wanted {
+      :insert(rule, before) => {
+        if index_of(rules, rule.name) is not none { return none }
+        rules.insert(try index_of(rules, before), rule)
+      }
+      :remove(name) => _ = rules.remove(try index_of(rules, name))
+      :move(name, before) => {
+        rule = rules.remove(try index_of(rules, name))
+        rules.insert(try index_of(rules, before), rule)
+      }
+      :redirect(name, trunk) => {
+        at = try index_of(rules, name)
+        rules[at].trunk = trunk
+      }
+    }
+  }
+
+  rules
+}
+
+// No name stands for the end of the plan.
+fn index_of(rules: [ModelRule], name: RuleName?) -> Size? {
+  if name is none { rules.size } else { rules.find_where(rule => some(rule.name) == name) }
+}
+
+fn call(rules: [ModelRule], dialed: Dialed) -> Text {
+  rule =
+    rules.first_where(rule => rule.shape.matched.words().has(dialed.digits)) else return "unrouted"
+  "trunk {rule.trunk.name} as {rule.prefix()}{dialed.digits}"
+}
+
+// `form` is what the reviewer would send from the page that they last read, and `is_read` says
+// whether that page is still up to date.
+data ModelProposal {
+  id: Text,
+  edits: List<ModelEdit>,
+  base: Size,
+  verdict: Text? = none,
+  form: Text,
+  is_read: Bool = true,
+}
+
+data Desk {
+  revisions: List<List<ModelRule>> = [[]],
+  proposals: List<ModelProposal> = [],
+  numbers: List<Dialed> = [],
+}
+
+fn Desk.current(self) -> Size { @revisions.size - 1 }
+
+// A proposal is picked by counting back from the newest, and a base from the current revision.
+type Back = Int where 0 <= it <= 2
+
+type Action =
+  | propose(ModelEdit, ModelEdit?, Back)
+  | reload(Back)
+  | approve(Back)
+  | reject(Back)
+  | reevaluate(Back)
+  | add_or_remove(Dialed)
+  | crash
+
+fn Desk.act(edit self, action: Action, ada: TestClient, rex: TestClient) {
+  current = @current()
+  match action {
+    :propose(first, second, back) => {
+      var edits: List<ModelEdit> = [first]
+      if second is some(wanted) { edits.push(wanted) }
+      base = max(current - back, 0)
+      reply = try_submit(ada, base, edits.map(wanted => wanted.json()).join(","))
+      if edited(@revisions[base], edits) is none {
+        expect reply.status() == 400
+      } else {
+        id = reply.text_at("id")
+        @proposals.push(ModelProposal { id, edits, base, form: seen_by(rex, id) })
+      }
+    }
+    :reload(back) => {
+      edit proposal = @proposals[@pick(back)]
+      proposal.form = seen_by(rex, proposal.id)
+      proposal.is_read = true
+    }
+    :approve(back) => {
+      edit proposal = @proposals[@pick(back)]
+      is_allowed = proposal.verdict is none and proposal.base == current and proposal.is_read
+      expect rex.post("/proposals/{proposal.id}/approve", proposal.form, :form).status()
+        == status(is_allowed)
+      if is_allowed {
+        proposal.verdict = "approved"
+        @revisions.push(edited(@revisions[current], proposal.edits) else panic("they applied"))
+      }
+    }
+    :reject(back) => {
+      edit proposal = @proposals[@pick(back)]
+      expect rex.post("/proposals/{proposal.id}/reject", "", :form).status()
+        == status(proposal.verdict is none)
+      if proposal.verdict is none { proposal.verdict = "rejected" }
+    }
+    :reevaluate(back) => {
+      edit proposal = @proposals[@pick(back)]
+      is_allowed =
+        proposal.verdict is none and edited(@revisions[current], proposal.edits) is not none
+      expect request_reevaluation(ada, proposal.id).status() == status(is_allowed)
+      if is_allowed and proposal.base != current {
+        proposal.base = current
+        proposal.is_read = false
+      }
+    }
+    :add_or_remove(dialed) => {
+      if @numbers.find(dialed) is some(at) {
+        expect rex.delete("/api/test-numbers/{dialed.digits}").status() == 204
+        _ = @numbers.remove(at)
+      } else {
+        body = "\{\"numbers\":[\{\"number\":\"{dialed.digits}\",\"label\":\"{dialed.name}\"}]}"
+        expect ada.post("/api/test-numbers", body).status() == 204
+        @numbers.push(dialed)
+      }
+
+      for edit proposal in @proposals { proposal.is_read = false }
+    }
+    :crash => {
+      kill()
+      start([])
+    }
+  }
+}
+
+fn Desk.pick(self, back: Back) -> Size { max(@proposals.size - 1 - back, 0) }
+
+fn status(is_allowed: Bool) -> Int {
+  if is_allowed { 303 } else { 409 }
+}
+
+fn Desk.compare(self, rex: TestClient) {
+  plan = rex.get("/api/plan")
+  expect plan.int_at("revision") == @current()
+  expect plan.json_at("rules") == "[{@revisions[@current()].map(rule => rule.json()).join(",")}]"
+
+  for proposal in @proposals {
+    base = @revisions[proposal.base]
+    proposed = edited(base, proposal.edits) else panic("they applied")
+    lines = Dialed.all
+      .filter(dialed => @numbers.has(dialed) and call(base, dialed) != call(proposed, dialed))
+      .map(dialed => "{dialed.digits}|{dialed.name}|{call(base, dialed)}|{call(proposed, dialed)}")
+
+    shown = rex.get("/api/proposals/{proposal.id}")
+    expect shown.text_at("status")
+      == (proposal.verdict
+        else if proposal.base == @current() { "awaiting_review" } else { "out_of_date" })
+    expect json_lines(shown) == lines
+    expect csv_lines(rex.get("/proposals/{proposal.id}/changes.csv").body) == lines
+    expect page_lines(rex.get("/proposals/{proposal.id}").body) == lines
+  }
+}
+
+fn json_lines(shown: scenarios.Reply) -> List<Text> {
+  List.filled_by(shown.int_at("changes.size"), i => {
+    calls = ["changes.{i}.before", "changes.{i}.after"].map(path => {
+      if shown.json_at(path) == "null" { return "unrouted" }
+      "trunk {shown.text_at("{path}.destination.trunk")} as {shown.text_at("{path}.digits")}"
+    })
+
+    "{shown.text_at("changes.{i}.number")}|{shown.text_at("changes.{i}.label")}|{calls.join("|")}"
+  })
+}
+
+fn csv_lines(body: Str) -> List<Text> {
+  csv.rows(body.replace("'", ""), ',')[1..].map(row => {
+    calls = [2, 5].map(at => if row[at + 1].is_empty() {
+      "{row[at]}"
+    } else {
+      "{row[at]} as {row[at + 1]}"
+    })
+
+    "{row[0]}|{row[1]}|{calls.join("|")}"
+  })
+}
+
+fn page_lines(page: Str) -> List<Text> {
+  page.split_text(`<tr><th scope="row">`).list()[1..].map(row => {
+    cells = row.cut_text("</tr>").0.split_text("<td>")
+    cells.map(cell => without_tags(cell.cut_text("<small>").0)).join("|")
+  })
+}
+
+fn without_tags(html: Str) -> Text {
+  "{html.split('<').map(part => "{part.cut('>').1 else part}").join("").trim()}"
+}
+
+// Revision 1 sends 911 east ahead of a broader rule, and two open proposals compete to follow it.
+fn opening() -> List<Action> {
+  emergency = ModelRule { name: :a, shape: :exact, trunk: :east, is_prefixed: false }
+  broad = ModelRule { name: :b, shape: :any_three, trunk: :west, is_prefixed: true }
+  [
+    :add_or_remove(:emergency),
+    :add_or_remove(:abroad),
+    :add_or_remove(:short),
+    :propose(:insert(broad, none), :insert(emergency, :b), 0),
+    :approve(0),
+    :propose(:redirect(:b, :east), none, 0),
+    :propose(:move(:a, none), none, 0),
+  ]
+}
+
+fn play(actions: [Action]) {
+  with_server(() => {
+    (ada, rex) = (join("ada", "administrator"), join("rex", "reviewer"))
+    var desk = Desk {}
+    for action in opening() { desk.act(action, ada, rex) }
+    for action in actions {
+      desk.act(action, ada, rex)
+      desk.compare(rex)
+    }
+  })
+}
+
+type Actions = List<Action> where it.size <= 20
+
+test "the desk agrees with a plain model" (actions: Actions) {
+  set_time_limit(5m)
+  play(actions)
+}
+
+test "the desk agrees with the model as both competing proposals are approved" {
+  (winner, loser) = each((0, 1), (1, 0))
+  play([
+    :approve(winner),
+    :approve(loser),
+    :reevaluate(loser),
+    :approve(loser),
+    :reload(loser),
+    :add_or_remove(:branch),
+    :crash,
+    :approve(loser),
+    :reload(loser),
+    :approve(loser),
+  ])
+}
