@@ -122,6 +122,51 @@ test "when two proposals on one base are approved at once, one wins and the othe
   })
 }
 
+test "when three reviewers decide one proposal at once, one decision stands, in its maker's name" {
+  with_server(() => {
+    (ada, rex) = open_desk()
+    (names, verbs) = (["rex", "sue", "tom"], ["approve", "approve", "reject"])
+    reviewers = [rex, join("sue", "reviewer"), join("tom", "reviewer")]
+    id = submit(ada, 0, first_edits)
+    forms = [seen_by(rex, id), seen_by(rex, id), ""]
+    statuses = simulate(only: [], () => {
+      tasks.map_index(
+        3,
+        i => reviewers[i].post("/proposals/{id}/{verbs[i]}", forms[i], :form).status(),
+      )
+    })
+
+    expect statuses.sorted() == [303, 409, 409]
+    winner = statuses.find(303) else panic("one succeeded")
+    (outcome, revision) = if verbs[winner] == "approve" {
+      ("Approved as revision 1", 1)
+    } else {
+      ("Rejected", 0)
+    }
+
+    expect ada.get("/proposals/{id}").body
+      .contains("{outcome}</strong> by {names[winner]}@example.com")
+    expect ada.get("/api/plan").int_at("revision") == revision
+  })
+}
+
+test "whatever fails, an approval makes one revision or none, and one that was confirmed is kept" {
+  set_time_limit(5m)
+  with_server(() => {
+    (ada, rex) = open_desk()
+    id = submit(ada, 0, first_edits)
+    seen = seen_by(rex, id)
+    first = simulate(() => rex.post("/proposals/{id}/approve", seen, :form))
+
+    is_saved = status_of(ada, id) == "approved"
+    if first.end is :status(303) { expect is_saved }
+    expect ada.get("/api/plan").int_at("revision") == if is_saved { 1 } else { 0 }
+    expect rex.post("/proposals/{id}/approve", seen, :form).status()
+      == if is_saved { 409 } else { 303 }
+    expect ada.get("/api/plan").int_at("revision") == 1
+  })
+}
+
 test "another site's form can't approve" {
   with_server(() => {
     (ada, rex) = open_desk()
