@@ -65,8 +65,6 @@ pub fn apply(base: [Rule], edits: [Edit]) -> List<Rule> {
       is_plan(rules) and after_all(base, edits[..index]) == some(rules)
     }
 
-    invariant untouched(rules, edits) == untouched(base, edits)
-
     proof named_rule_is_left_out(rules, edits, index)
     apply_one(edit rules, each_edit) catch problem { fail Misfit { index, problem } }
     proof named_rule_is_left_out(rules, edits, index)

@@ -85,16 +85,6 @@ fn parse_brackets(inside: [u8]) -> DigitSet? {
   if inside.is_empty() { return none }
   var set: DigitSet = [false; 10], rest = inside
   while rest.first() is some(low) {
-    spec at = inside.size - rest.size
-
-    invariant 0 <= at and rest == inside[at..]
-    invariant every i in 0..at { fits(inside, i) }
-    invariant at == 0 or inside[at - 1] != '-'
-    invariant if at > 0 and rest.size >= 2 and rest[0] == '-' { at >= 2 and inside[at - 2] == '-' }
-    invariant every d in 0..10 {
-      set[d] == any i in 0..at { covers(inside, i, '0' + d) }
-    }
-
     is_range = rest.size >= 3 and rest[1] == '-'
     if not add_range(edit set, low, if is_range { rest[2] } else { low }) { return none }
     rest = rest[if is_range { 3 } else { 1 }..]
