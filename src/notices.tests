@@ -4,14 +4,11 @@ import server/scenarios {
   wait,
 }
 import ./scenes {
-  approve_as_read, await_mail, change_standing, first_edits, join, open_desk, request_reevaluation,
-  submit, try_submit, with_server,
+  add_fax, approve_as_read, await_mail, change_standing, first_edits, join, open_desk,
+  request_reevaluation, submit, try_submit, with_server,
 }
 
 with scenarios
-
-const add_fax =
-  `{"op":"insert","rule":{"name":"fax","pattern":"5","destination":{"extension":"5"}}}`
 
 fn mail_count(since: Checkpoint) -> Int { since.outgoing_calls("MAIL").size }
 

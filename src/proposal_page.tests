@@ -1,5 +1,7 @@
 import server/scenarios { anonymous }
-import ./scenes { approve_as_read, first_edits, join, open_desk, submit, with_server }
+import ./scenes {
+  add_fax, approve_as_read, first_edits, join, open_desk, request_reevaluation, submit, with_server,
+}
 
 with scenarios
 
@@ -54,8 +56,7 @@ test "a reviewer re-evaluates and approves by the page's forms" {
     (ada, rex) = open_desk()
     path = "/proposals/{submit(ada, 0, first_edits)}"
     expect not ada.get(path).contains("Approve")
-    fax = `{"op":"insert","rule":{"name":"fax","pattern":"5","destination":{"extension":"5"}}}`
-    _ = approve_as_read(rex, submit(ada, 0, fax))
+    _ = approve_as_read(rex, submit(ada, 0, add_fax))
 
     var browser = anonymous().with_cookies()
     stale = browser.post("/login?next={path}", "email=rex@example.com&password=rex+password").body
@@ -67,5 +68,24 @@ test "a reviewer re-evaluates and approves by the page's forms" {
     done = browser.post("{path}/approve", "{hidden_fields(fresh)}&comment=%3Cu%3EFine").body
     expect done.contains("Approved as revision 2</strong> by rex@example.com")
     expect done.contains("&lt;u&gt;Fine") and not done.contains("Your decision")
+  })
+}
+
+test "an out-of-date page's form can't approve, even once someone else has re-evaluated" {
+  with_server(() => {
+    (ada, rex) = open_desk()
+    id = submit(ada, 0, first_edits)
+    _ = approve_as_read(rex, submit(ada, 0, add_fax))
+    stale = hidden_fields(rex.get("/proposals/{id}").body)
+
+    expect request_reevaluation(ada, id).status() == 303
+    expect rex.post("/proposals/{id}/approve", stale, :form).status() == 409
+
+    before_removal = hidden_fields(rex.get("/proposals/{id}").body)
+    expect rex.delete("/api/test-numbers/911").status() == 204
+    expect rex.post("/proposals/{id}/approve", before_removal, :form).status() == 409
+
+    fresh = hidden_fields(rex.get("/proposals/{id}").body)
+    expect rex.post("/proposals/{id}/approve", fresh, :form).status() == 303
   })
 }

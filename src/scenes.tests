@@ -91,6 +91,9 @@ pub const first_edits: Text =
     + `{"op":"insert","rule":{"name":"uk","pattern":"01144XXXXXXXXXX","strip":3,"prepend":"00",`
     + `"destination":{"trunk":"world"}}}`
 
+pub const add_fax =
+  `{"op":"insert","rule":{"name":"fax","pattern":"5","destination":{"extension":"5"}}}`
+
 // `edits` is JSON objects, with commas between them.
 pub fn try_submit(by: TestClient, base: Int, edits: Str, title: Str = "Tidy up") -> Reply {
   by.post("/api/proposals", "\{\"title\":{json.quote(title)},\"base\":{base},\"edits\":[{edits}]}")
