@@ -16,9 +16,10 @@
 2. A proposal's list has every test number whose destination or rewritten digits would change, and
    no other.
 3. The dial plan changes only when a reviewer approves somebody else's proposal, and the next
-   revision is then just what was proposed.
+   revision is then just what was proposed: the last revision, with that proposal's edits.
 4. A proposal isn't approved while its base is out of date, or from a page that's out of date.
-5. A revision never changes, and a decision is final.
+5. A revision never changes, and a decision is final and names the reviewer who made it. A proposal
+   is never removed, and keeps its author and its edits.
 6. Reviewers are mailed when a proposal awaits them, even across a crash or a mail outage.
 7. Only people whom the owner has let in see or change anything.
 

@@ -90,27 +90,58 @@ pattern can have 32 digits, and a request's body 2 MB.
 
 ## What's proved, and what's tested
 
-Proved:
-- A pattern matches just the numbers of its length whose digits are each in its sets. Reading those
-  sets from a pattern's text is only tested.
+Proved about patterns, plans and lists:
+- A pattern is accepted just when it's well formed and within the limits. It then matches just the
+  numbers of its length whose digits are each allowed by its digit, `X`, `N` or brackets there.
 - A number gets the destination and the rewriting of the first rule that matches it, and is unrouted
   just when none does.
-- For any two plans and any test numbers, the list has exactly the numbers whose destination or
-  rewritten digits differ, with their routes before and after. That the page, the CSV and the JSON
-  use the right plans and numbers, and show that list, is only tested.
-- An edit leaves every rule that it doesn't name as it was, and in the same order. What it does to
-  the rule that it names is only tested, as is re-evaluating.
-- No route can add a revision unless a reviewer who didn't write the proposal approves it while it's
-  open and its base is current. It's then the next revision, with the rules that the proposal had.
-- No route can change a revision or a decided proposal. Only an administrator can make a proposal,
-  and only a reviewer can remove a test number.
-- The check on an approval passes just when the proposal is open, is somebody else's and has a
-  current base, and the reviewer read the list for that base and the latest version of the test
-  numbers. That the route makes this check, and that the version goes up, is only tested.
+- Edits are made in order, each does what "Rules and edits" says, and they're refused just when one
+  doesn't apply. Rules that no edit names stay as they were, and in the same order. Names stay
+  unique, and a plan within 1,000 rules. Which edit and reason a refusal gives is only tested.
+- A proposal's list has exactly the stored test numbers whose destination or rewritten digits differ
+  between its base and its proposed rules. Each comes once, in order, with its label and its routes
+  before and after. Writing that list as a page, CSV or JSON is only tested.
 
-The proofs about routes rely on the server library's store and sign-in. Their rules are also checked
-at every write, as is the limit on test numbers.
+Proved for every route, including any that's added later, and also checked at every write:
+- Only an administrator can make a proposal, in their own name. It's never removed, and keeps its
+  title, author, date and edits.
+- A proposal's rules are what its edits make of its base. The base only moves to the current
+  revision, and only an administrator or a reviewer can move it.
+- Only a reviewer can approve or reject, and the decision says who and when. A decided proposal
+  never changes, and nor does a revision.
+- A revision is only added when a reviewer who didn't write the proposal approves it while it's open
+  and its base is current. It's then the next revision, with the rules that the proposal had.
+- Only an administrator or a reviewer can add a test number, and only a reviewer can remove one.
+  `test_numbers_version` goes up whenever they change, and never goes down.
 
-Only tested: mail, including across outages and crashes; signing in, invitations and who may use
-each route; two approvals at once; and the largest sizes, in test/largest.sh. `SMTP_LOGIN` hasn't
-been tried with a real relay.
+Proved of any desk that began empty, however many changes it has had:
+- Each revision is the one before it, with one approved proposal's edits.
+- If an approval has the `base` and `test_numbers_version` of a list, and passes, then that list had
+  every change that it makes to a stored test number.
+
+Proved of today's routes and mail:
+- A reviewer's approval passes its check just when the proposal is open, is somebody else's and has
+  a current base, and the form has that base and the latest `test_numbers_version`. No other route
+  can approve. That a page's form holds the values of that page's list is only tested.
+- Making a proposal, or moving its base, queues a notice for every active reviewer but the author,
+  in the same write. A notice is only mailed to someone who has just been found to be such a
+  reviewer, while the proposal is open and has that base. Looking up that person and proposal, the
+  mail's text, and that it arrives are only tested.
+- Every route needs a sign-in, apart from `/login`, `/forgot`, `/password` and `/healthz`. The routes
+  under `/api/people` need the owner, and never give anyone the owner's role.
+
+The proofs about routes rely on the server library's store, sign-in and job queue. They don't show
+that a valid request succeeds, so that's tested. The limit of 10,000 test numbers isn't proved, but
+is checked at every write.
+
+Only tested:
+- The whole desk against a plain model, over generated histories of proposals, decisions, test
+  numbers and crashes. It compares the current plan, and each list in its page, its CSV and its JSON.
+- Reading an older revision, looking up a number in one, and the front page.
+- Mail across outages and crashes, an approval across crashes, and several decisions at once.
+- Signing in, invitations, shutting someone out, and each route's reply to the wrong role.
+- That no reply to a stranger, or to someone who is shut out, depends on the plan, the proposals or
+  the test numbers.
+- The largest sizes, in test/largest.sh.
+
+`SMTP_LOGIN` hasn't been tried with a real relay.
