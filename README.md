@@ -125,10 +125,11 @@ Proved of today's routes and mail:
   can approve. That a page's form holds the values of that page's list is only tested.
 - Making a proposal, or moving its base, queues a notice for every active reviewer but the author,
   in the same write. A notice is only mailed to someone who has just been found to be such a
-  reviewer, while the proposal is open and has that base. Looking up that person and proposal, the
-  mail's text, and that it arrives are only tested.
+  reviewer, while the proposal is open and has that base. That the notice leads back to the right
+  person and proposal, the mail's text, and that it arrives are only tested.
 - Every route needs a sign-in, apart from `/login`, `/forgot`, `/password` and `/healthz`. The routes
-  under `/api/people` need the owner, and never give anyone the owner's role.
+  under `/api/people` are for the server's staff, and never give anyone the owner's role. That only
+  the owner counts as staff is only tested.
 
 The proofs about routes rely on the server library's store, sign-in and job queue. They don't show
 that a valid request succeeds, so that's tested. The limit of 10,000 test numbers isn't proved, but

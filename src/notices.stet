@@ -42,6 +42,8 @@ pub fn queue(edit tx: Tx, id: Str, proposal: Proposal) {
 }
 
 inline fn add_notice(edit tx: Tx, reviewer: Str, id: Str, base: Int) {
+  claim jobs.Queue.add called
+
   Notices {}.add(edit tx, reviewer, Notice { reviewer, proposal: id, base })
 }
 

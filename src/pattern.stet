@@ -108,6 +108,7 @@ fn add_range(edit set: DigitSet, low: u8, high: u8) -> Bool {
 // A pattern matches just the numbers that its author's text describes.
 pub proof fn matches_as_written(text: Str, number: Number) {
   spec all = terms(text.bytes)
+  claim if parse(text) is some(pattern) { pattern.length() == all.size }
   claim if parse(text) is some(pattern) {
     pattern.matches(number)
       == (number.size == all.size and every i in 0..number.size { allows(all[i], number[i]) })

@@ -34,6 +34,11 @@ fn add(caller: SignedIn<Text>, request: Request, new: TestNumbers) -> Response {
 }
 
 fn store_all(edit stored: store.Table<Number, Label>, numbers: [TestNumber]) {
+  // No number is dropped without a refusal, which would hide what a proposal does to it.
+  claim if succeeds {
+    every entry in numbers { stored.row(entry.number) == some(entry.label) }
+  }
+
   // No label is overwritten.
   claim every number: Number {
     if (old stored).row(number) is some(label) { stored.row(number) == some(label) }
