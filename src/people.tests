@@ -1,6 +1,8 @@
-import server/scenarios { anonymous, checkpoint, consistently }
+import tasks
+import server/scenarios { anonymous, checkpoint, consistently, wait }
 import ./scenes {
   change_standing, id_of, join, log_in, mailed_code, send_invitation, try_log_in, with_server,
+  open_desk, submit, first_edits, seen_by,
 }
 
 with scenarios
@@ -69,5 +71,24 @@ test "a stranger, or someone who is shut out, isn't mailed a way in" {
     expect anonymous().post("/forgot", "email={each("eve", "rex")}@example.com", :form).status()
       == 200
     expect consistently(20s, () => since.outgoing_calls("MAIL").is_empty())
+  })
+}
+
+test "a reviewer who is made an administrator can't finish an approval that they had begun" {
+  with_server(() => {
+    (ada, rex) = open_desk()
+    id = submit(ada, 0, first_edits)
+    form = seen_by(rex, id)
+    statuses = tasks.map_index(2, i => {
+      if i == 0 {
+        return rex.with_slow_body(20s).post("/proposals/{id}/approve", form, :form).status()
+      }
+
+      wait(5s)
+      change_standing("rex", "administrator").status()
+    })
+
+    expect statuses == [403, 204]
+    expect ada.get("/api/plan").int_at("revision") == 0
   })
 }
