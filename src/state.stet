@@ -105,12 +105,17 @@ pub State is saved_state.Stored {
   fn rules(before: State, after: State, edit tx: Tx) {
     // A new table won't compile until it's listed here.
     State { test_numbers, test_numbers_version, proposals, revisions } = after
-    works_on_plan = tx.role == Role.administrator.rank or tx.role == Role.reviewer.rank
+
+    // `tx.role` is the role that the request began with, which counts only if they still have it.
+    still_has_role = tx.members.get(tx.user_id)?.role == some(tx.role)
+    is_administrator = still_has_role and tx.role == Role.administrator.rank
+    is_reviewer = still_has_role and tx.role == Role.reviewer.rank
+    works_on_plan = is_administrator or is_reviewer
 
     kept_authorship = tx.keeps_rule(
       "a proposal is made by an administrator, in their own name",
       proposals.all_changes(before.proposals, (_, earlier, later) => {
-        earlier is not none or tx.role == Role.administrator.rank and later?.author == tx.user_id
+        earlier is not none or is_administrator and later?.author == tx.user_id
       }),
     )
     proved require kept_authorship
@@ -156,7 +161,7 @@ pub State is saved_state.Stored {
       proposals.all_changes(before.proposals, (_, earlier, later) => {
         decision = later?.decision else return true
         earlier is not none
-          and tx.role == Role.reviewer.rank
+          and is_reviewer
           and decision.reviewer == tx.user_id
           and decision.at == tx.now
       }),
@@ -186,7 +191,7 @@ pub State is saved_state.Stored {
           and earlier.decision is none
           and later.decision?.verdict == some(:approved)
           and later.rules == earlier.rules
-          and tx.role == Role.reviewer.rank
+          and is_reviewer
           and tx.user_id != earlier.author
       }),
     )
@@ -203,7 +208,7 @@ pub State is saved_state.Stored {
 
     kept_test_numbers = tx.keeps_rule(
       "only a reviewer removes a test number",
-      test_numbers.all_old_rows(before.test_numbers, _ => tx.role == Role.reviewer.rank),
+      test_numbers.all_old_rows(before.test_numbers, _ => is_reviewer),
     )
     proved require kept_test_numbers
 

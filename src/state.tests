@@ -1,12 +1,32 @@
 // These tests break each rule in `State.rules` on purpose. The routes never do, so nothing else
 // would notice if a rule were weakened or removed.
+import clock
+import server/members
 import ./edits
 import ./proposal { Decision, Verdict }
 import ./samples
 
+// A change by Rex, who had one role as his request began, and has another or the same one now.
+fn change_by_rex(first_role: Role, role: Role) -> Tx {
+  // A new generator gives him the same id each time.
+  with Random = clock.FakeRandom.new() {
+    var tx = saved_state.fake_tx("", Moment.epoch(), first_role.rank)
+    id = members.add_account(edit tx, "rex", members.no_password(), database).to_member().id
+    members.set_role(edit tx, id, role.rank, members.allowed_by_app(), database)
+    saved_state.act_as(edit tx, id)
+    tx
+  }
+}
+
+fn rex_id() -> Text { change_by_rex(:reviewer, :reviewer).user_id }
+
 // Returns whether the rules let Rex, in this role, make this edit.
 fn is_allowed(before: State, role: Role, make_edit: fn(edit State)) -> Bool {
-  var after = copy before, tx = saved_state.fake_tx("rex", Moment.epoch(), role.rank)
+  is_allowed_in(change_by_rex(role, role), before, make_edit)
+}
+
+fn is_allowed_in(take tx: Tx, before: State, make_edit: fn(edit State)) -> Bool {
+  var after = copy before
   make_edit(edit after)
   saved_state.run_rules(before, after, edit tx)
   tx.broken_rule is none
@@ -61,9 +81,9 @@ fn proposal_by(author: Str, base: RevisionNumber = 0) -> Proposal {
 }
 
 test "a proposal is made by an administrator, in their own name" {
-  (role, author) = (each(Role.all), each("rex", "ada"))
+  (role, author) = (each(Role.all), each(rex_id(), "ada"))
   expect is_allowed(State {}, role, after => after.proposals.put("p", proposal_by(author)))
-    == (role is :administrator and author == "rex")
+    == (role is :administrator and author == rex_id())
 }
 
 fn with_proposal(proposal: Proposal) -> State {
@@ -72,8 +92,13 @@ fn with_proposal(proposal: Proposal) -> State {
   state
 }
 
-fn decide(edit state: State, verdict: Verdict, reviewer: Str = "rex", at: Moment = Moment.epoch()) {
-  decision = Decision { verdict, reviewer, at, comment: "" }
+fn decide(
+  edit state: State,
+  verdict: Verdict,
+  reviewer: Text? = none,
+  at: Moment = Moment.epoch(),
+) {
+  decision = Decision { verdict, reviewer: reviewer else rex_id(), at, comment: "" }
   _ = state.proposals.update("p", proposal => { proposal.decision = decision })
 }
 
@@ -83,7 +108,7 @@ fn publish(edit state: State, revision: Int) {
 }
 
 test "a new revision takes a reviewer, who isn't the author" {
-  (role, author) = (each(Role.all), each("rex", "ada"))
+  (role, author) = (each(Role.all), each(rex_id(), "ada"))
   expect is_allowed(with_proposal(proposal_by(author)), role, after => publish(edit after, 1))
     == (role is :reviewer and author == "ada")
 }
@@ -118,7 +143,7 @@ test "an open proposal isn't rewritten or removed" {
   (open, role) = (proposal_by("ada"), each(Role.all))
   rewritten = each(
     Proposal { ..open, title: "Harmless" },
-    Proposal { ..open, author: "rex" },
+    Proposal { ..open, author: rex_id() },
     Proposal { ..open, created_at: Moment.epoch() + 1s },
     Proposal { ..open, edits: open.edits + [:move(edits.Move { name: "emergency" })] },
     Proposal { ..open, rules: [] },
@@ -129,18 +154,18 @@ test "an open proposal isn't rewritten or removed" {
 }
 
 test "a rejection takes a reviewer, and says who made it and when" {
-  (role, named, delay) = (each(Role.all), each("rex", "sue"), each(0s, 1s))
+  (role, named, delay) = (each(Role.all), each(rex_id(), "sue"), each(0s, 1s))
   state = with_proposal(proposal_by("ada"))
   expect is_allowed(
     state,
     role,
     after => decide(edit after, :rejected, named, Moment.epoch() + delay),
-  ) == (role is :reviewer and named == "rex" and delay == 0s)
+  ) == (role is :reviewer and named == rex_id() and delay == 0s)
 }
 
 test "a proposal doesn't start out decided" {
   expect not is_allowed(State {}, each(Role.all), after => {
-    after.proposals.put("p", proposal_by("rex"))
+    after.proposals.put("p", proposal_by(rex_id()))
     decide(edit after, :rejected)
   })
 }
@@ -155,7 +180,12 @@ fn two_revisions_later() -> State {
       ..proposal_by("ada", number - 1),
       edits: [:insert(edits.Insertion { rule: fax(number) })],
       rules: List.filled_by(number, i => fax(i + 1)),
-      decision: Decision { verdict: :approved, reviewer: "rex", at: Moment.epoch(), comment: "" },
+      decision: Decision {
+        verdict: :approved,
+        reviewer: rex_id(),
+        at: Moment.epoch(),
+        comment: "",
+      },
     })
 
     state.revisions.put(number, "fax-{number}")
@@ -192,7 +222,7 @@ test "a re-evaluation can't just move the base, which would undo the revisions i
 }
 
 test "a new proposal's rules are what its edits make of a revision" {
-  honest = Proposal { ..proposal_by("rex", 1), rules: [fax(1)] + proposal_by("rex").rules }
+  honest = Proposal { ..proposal_by(rex_id(), 1), rules: [fax(1)] + proposal_by(rex_id()).rules }
   proposal = each(
     honest,
     Proposal { ..honest, rules: honest.rules.reversed() },
@@ -207,4 +237,34 @@ test "a new proposal's rules are what its edits make of a revision" {
     :administrator,
     after => after.proposals.put("q", proposal),
   ) == (proposal == honest)
+}
+
+test "a role that was taken away during a request allows nothing" {
+  (first_role, role) = (each(Role.all), each(Role.all))
+  (step, needed) = each(
+    ("propose", Role.administrator),
+    ("re-evaluate", Role.administrator),
+    ("add a number", Role.reviewer),
+    ("remove a number", Role.reviewer),
+    ("approve", Role.reviewer),
+    ("reject", Role.reviewer),
+  )
+
+  var state = if step == "re-evaluate" {
+    two_revisions_later()
+  } else {
+    with_proposal(proposal_by("ada"))
+  }
+
+  add_test_numbers(edit state, 1)
+  is_passed = is_allowed_in(change_by_rex(first_role, role), state, after => match step {
+    "propose" => after.proposals.put("q", proposal_by(rex_id()))
+    "re-evaluate" => reevaluate(edit after, 2)
+    "add a number" => after.test_numbers.put("911", "")
+    "remove a number" => after.test_numbers.remove("0")
+    "approve" => publish(edit after, 1)
+    else => decide(edit after, :rejected)
+  })
+
+  if first_role != role { expect not is_passed } else if role == needed { expect is_passed }
 }
