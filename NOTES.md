@@ -33,6 +33,7 @@
   those. A field that it gives overrides them.
 - Re-evaluating a proposal whose base is current changes nothing, and mails nobody.
 - A proposal can't be edited or withdrawn. A reviewer can reject it, even if it's out of date.
+- A change that's under way when its maker is given another role is refused.
 - An author who is later made a reviewer still can't approve their own proposal.
 - Administrators can't remove or relabel a test number, since that could hide a proposal's effect.
 - Every active reviewer but the author is mailed when a proposal is made, and when it's re-evaluated.

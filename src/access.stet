@@ -2,6 +2,7 @@
 // The owner is the server's only staff, and just manages people (people.stet).
 import error
 import json { Json }
+import server/saved_state { Tx }
 
 // `rank` is the number that server/members saves, so don't change it. A higher rank doesn't include
 // the lower ones here, since proposing and deciding are meant for different people.
@@ -31,9 +32,14 @@ pub fn may(rank: Int, action: Action) -> Bool {
   role_of(rank) is some(role) and is_allowed(role, action)
 }
 
-// Inside a change, pass `tx.role`.
-pub fn permit(rank: Int, action: Action) {
-  if not may(rank, action) {
+// Refuses a change unless its caller's role allows the action.
+pub fn permit(tx: Tx, action: Action) {
+  // `tx.role` is from when the request began. The library only stops one whose rank has gone down.
+  if tx.members.get(tx.user_id)?.role != some(tx.role) {
+    fail error.forbidden("your role has just been changed", code: "not_allowed")
+  }
+
+  if not may(tx.role, action) {
     fail error.forbidden("your role doesn't allow that", code: "not_allowed")
   }
 }

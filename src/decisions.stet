@@ -29,7 +29,7 @@ fn approve(caller: SignedIn<Text>, request: Request, id: Str, form: Approval) ->
 
   seen = Grounds { revision: form.base, test_numbers_version: form.test_numbers_version }
   database.write(request, caller, (state, tx) => {
-    access.permit(tx.role, :decide)
+    access.permit(tx, :decide)
     state.approve(id, seen, decision(tx, :approved, form.comment))
     http.redirect("/proposals/{id}")
   })
@@ -40,7 +40,7 @@ data Rejection is http.Form { comment: Comment = "" }
 // Rejecting changes no routing, so it's allowed even if the proposal is out of date.
 fn reject(caller: SignedIn<Text>, request: Request, id: Str, form: Rejection) -> Response {
   database.write(request, caller, (state, tx) => {
-    access.permit(tx.role, :decide)
+    access.permit(tx, :decide)
     var proposal = error.found(state.proposals.get(id))
     if proposal.decision is not none { fail Refusal.decided.conflict() }
     proposal.decision = decision(tx, :rejected, form.comment)
@@ -59,7 +59,7 @@ fn reevaluate(caller: SignedIn<Text>, request: Request, id: Str) -> Response {
       }
     }
 
-    access.permit(tx.role, :reevaluate)
+    access.permit(tx, :reevaluate)
     var proposal = error.found(state.proposals.get(id))
     if proposal.decision is not none { fail Refusal.decided.conflict() }
 

@@ -31,7 +31,7 @@ fn propose(caller: SignedIn<Text>, request: Request, new: NewProposal) -> Respon
       any notices.queue(_, id, queued) returned _ { state.proposals.row(id) == some(queued) }
     }
 
-    access.permit(tx.role, :propose)
+    access.permit(tx, :propose)
     base_rules = error.check_field("base", state.rules_at(new.base), "isn't a revision")
     rules = edits.apply(base_rules, new.edits) catch misfit {
       fail error.bad_request(

@@ -27,7 +27,7 @@ fn list(_: SignedIn<Text>, request: Request) -> TestNumbers {
 // Adds all of the numbers, or none of them.
 fn add(caller: SignedIn<Text>, request: Request, new: TestNumbers) -> Response {
   database.write(request, caller, (state, tx) => {
-    access.permit(tx.role, :add_test_numbers)
+    access.permit(tx, :add_test_numbers)
     store_all(edit state.test_numbers, new.numbers)
     http.empty(204)
   })
@@ -58,7 +58,7 @@ fn store_all(edit stored: store.Table<Number, Label>, numbers: [TestNumber]) {
 
 fn remove(caller: SignedIn<Text>, request: Request, number: Number) -> Response {
   database.write(request, caller, (state, tx) => {
-    access.permit(tx.role, :remove_test_number)
+    access.permit(tx, :remove_test_number)
     if not state.test_numbers.has(number) { fail error.not_found() }
     state.test_numbers.remove(number)
     http.empty(204)
