@@ -89,3 +89,12 @@ test "an out-of-date page's form can't approve, even once someone else has re-ev
     expect rex.post("/proposals/{id}/approve", fresh, :form).status() == 303
   })
 }
+
+test "a comment that fills its box is accepted, though a browser sends each line break as CR LF" {
+  with_server(() => {
+    (ada, rex) = open_desk()
+    id = submit(ada, 0, first_edits)
+    comment = "{"x".repeat(39)}%0D%0A".repeat(50)
+    expect rex.post("/proposals/{id}/reject", "comment={comment}", :form).status() == 303
+  })
+}
