@@ -98,3 +98,34 @@ test "a comment that fills its box is accepted, though a browser sends each line
     expect rex.post("/proposals/{id}/reject", "comment={comment}", :form).status() == 303
   })
 }
+
+table Key    | typed: Str | sent: Str {
+  letter     | "a"        | "a"
+  space      | " "        | "+"
+  accented   | "ë"        | "%C3%AB"
+  telephone  | "📞"       | "%F0%9F%93%9E"
+  line_break | "\n"       | "%0D%0A"
+}
+
+type Keys = List<Key> where 1 <= it.size <= 8
+
+test "a decision takes just the comments that fit the page's box, and shows them as typed" (
+  keys: Keys,
+  approves: Bool,
+) {
+  set_time_limit(5m)
+  with_server(() => {
+    (ada, rex) = open_desk()
+    path = "/proposals/{submit(ada, 0, first_edits)}"
+    page = rex.get(path).body
+    room = page.cut_text("maxlength=\"").1?.cut('"').0.to_int() else panic("the box has no limit")
+    full = List.filled_by(room, i => keys[i % keys.size])
+    action = "{path}/{if approves { "approve" } else { "reject" }}"
+    form = "{hidden_fields(page)}&comment={full.map(key => key.sent).join("")}"
+
+    expect rex.post(action, form + keys[0].sent, :form).status() == 400
+    expect rex.post(action, form, :form).status() == 303
+    expect rex.get(path).body
+      .contains("<blockquote>{full.map(key => key.typed).join("")}</blockquote>")
+  })
+}
