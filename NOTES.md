@@ -47,4 +47,5 @@
 - `X` and `N` have to be capitals, and a pattern's text can have 400 characters. Numbers have only
   digits, so `+`, `*` and `#` are refused.
 - A rule's or a trunk's name is 1 to 64 letters, digits, hyphens, underscores or dots, and its case
-  matters. A title can have 200 characters, a label 100 and a comment 2,000.
+  matters. A title can have 200 characters, a label 100 and a comment 2,000, where a line break
+  counts as one.

@@ -17,7 +17,7 @@ pub fn add_routes(edit router: http.Router<Text>) {
 }
 
 // `base` and `test_numbers_version` are those of the list that the reviewer read.
-data Approval is http.Form { base: Int, test_numbers_version: Int, comment: Comment = "" }
+data Approval is http.Form { base: Int, test_numbers_version: Int, comment: Text = "" }
 
 fn approve(caller: SignedIn<Text>, request: Request, id: Str, form: Approval) -> Response {
   // What's checked is what the reviewer sent, and never the desk's own grounds.
@@ -35,7 +35,7 @@ fn approve(caller: SignedIn<Text>, request: Request, id: Str, form: Approval) ->
   })
 }
 
-data Rejection is http.Form { comment: Comment = "" }
+data Rejection is http.Form { comment: Text = "" }
 
 // Rejecting changes no routing, so it's allowed even if the proposal is out of date.
 fn reject(caller: SignedIn<Text>, request: Request, id: Str, form: Rejection) -> Response {
@@ -82,6 +82,9 @@ fn reevaluate(caller: SignedIn<Text>, request: Request, id: Str) -> Response {
   })
 }
 
-fn decision(tx: Tx, verdict: Verdict, comment: Comment) -> Decision {
+fn decision(tx: Tx, verdict: Verdict, sent_comment: Str) -> Decision {
+  // A browser counts a line break as one character, but sends it as CR LF.
+  typed = sent_comment.replace("\r\n", "\n")
+  comment = error.check_field("comment", Comment.of(typed), "must be at most 2,000 characters")
   Decision { verdict, reviewer: tx.user_id, at: tx.now, comment }
 }
