@@ -1,5 +1,5 @@
 import server/scenarios { anonymous }
-import ./scenes { with_server }
+import ./scenes { join, with_server }
 
 with scenarios
 
@@ -33,5 +33,20 @@ test "an error is JSON under /api, and a page elsewhere" {
   with_server(() => {
     expect anonymous().get("/api/nothing").text_at("error") == "no_route"
     expect anonymous().get("/nothing").header("content-type").starts_with("text/html")
+  })
+}
+
+// By the HTML standard, a box of type "email" is only valid if its text is ASCII. A browser refuses
+// anything else there, or sends its domain as xn--…, which isn't the account's name.
+fn sends_as_typed(page: Str, address: Str) -> Bool {
+  box = page.split('<').first_where(tag => tag.contains(`name="email"`))
+    else panic("there's no box")
+  address.is_ascii() or not box.contains(`type="email"`)
+}
+
+test "someone whose address isn't ASCII can type it into the sign-in page" {
+  with_server(() => {
+    _ = join("zoë", "reviewer")
+    expect sends_as_typed(anonymous().get("/login").body, "zoë@example.com")
   })
 }
