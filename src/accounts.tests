@@ -1,4 +1,5 @@
-import server/scenarios { anonymous }
+import json
+import server/scenarios { anonymous, checkpoint, becomes_true, last_as_reply }
 import ./scenes { join, with_server }
 
 with scenarios
@@ -48,5 +49,45 @@ test "someone whose address isn't ASCII can type it into the sign-in page" {
   with_server(() => {
     _ = join("zoë", "reviewer")
     expect sends_as_typed(anonymous().get("/login").body, "zoë@example.com")
+  })
+}
+
+table Piece | text: Str {
+  plain     | "ann"
+  capital   | "Bo"
+  tagged    | "o'b+1"
+  accented  | "zoë"
+  chinese   | "李"
+}
+
+table Domain | text: Str {
+  plain      | "example.com"
+  accented   | "müller.de"
+  encoded    | "xn--mller-kva.de"
+}
+
+test "whoever is invited can type their address into each page that asks for it" (
+  first: Piece,
+  second: Piece,
+  domain: Domain,
+) {
+  set_time_limit(5m)
+  with_server(() => {
+    address = "{first.text}.{second.text}@{domain.text}"
+    since = checkpoint()
+    invitation = json.object().put("email", address).put("role", "reviewer").finish()
+    expect scenes.log_in("owner").post("/api/people", invitation).status() == 201
+    expect becomes_true(15m, () => not since.outgoing_calls("MAIL").is_empty())
+    (_, code) = last_as_reply(since.outgoing_calls("MAIL")).body.cut_text("?code=")
+    choice = "code={(code else panic("the mail has no link")).trim()}&password=a+new+phrase"
+    expect anonymous().post("/password", choice, :form).status() == 303
+
+    for path in ["/login", "/forgot", "/"] {
+      expect sends_as_typed(anonymous().get(path).body, address)
+    }
+
+    // A phone's keyboard may add a space.
+    form = "email={address.percent_encode()}+&password=a+new+phrase"
+    expect anonymous().post("/login", form, :form).status() == 303
   })
 }
