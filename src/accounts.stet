@@ -43,7 +43,7 @@ pub fn sign_in_page(status: u16, notice: Html, next: Str) -> Response {
     """
       {notice}
       <form method="post" action="/login?next={next}">
-        <label>Email address <input name="email" type="email" autocomplete="username" required></label>
+        {layout.email_box}
         <label>Password <input name="password" type="password" autocomplete="current-password" required></label>
         <button>Sign in</button>
       </form>

@@ -7,6 +7,12 @@ import server/page
 
 const style: Html = embed "style.html"
 
+// Its type isn't "email", since a browser would then refuse or alter an address that isn't ASCII.
+pub const email_box: Html = """
+  <label>Email address <input name="email" inputmode="email" autocomplete="username"
+    autocapitalize="none" spellcheck="false" required></label>
+  """
+
 pub fn member_page(title: Str, content: Html) -> Response {
   sign_out: Html = `<form method="post" action="/logout"><button>Sign out</button></form>`
   page.html(200, document(title, sign_out, content))

@@ -30,7 +30,7 @@ fn forgot_page() -> Response {
     "Forgot your password?",
     """
       <form method="post" action="/forgot">
-        <label>Email address <input name="email" type="email" autocomplete="username" required></label>
+        {layout.email_box}
         <button>Mail me a link</button>
       </form>
       """,
