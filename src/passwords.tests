@@ -1,4 +1,4 @@
-import server/scenarios { anonymous, checkpoint }
+import server/scenarios { anonymous, checkpoint, wait }
 import ./scenes { join, mailed_code, try_log_in, with_server }
 
 with scenarios
@@ -18,5 +18,18 @@ test "a mailed link replaces a forgotten password, once" {
     expect rex.get("/").status() == 401
     expect try_log_in("rex", "a+new+phrase").status() == 303
     expect not since.was_logged(code)
+  })
+}
+
+test "a link that has expired says so" {
+  with_server(() => {
+    _ = join("rex", "reviewer")
+    since = checkpoint()
+    expect anonymous().post("/forgot", "email=rex@example.com", :form).status() == 200
+    code = mailed_code(since, "rex")
+    wait(2h, jumps: 20)
+
+    refused = anonymous().post("/password", "code={code}&password=a+new+phrase", :form)
+    expect refused.status() == 403 and refused.contains("expired")
   })
 }
