@@ -1,11 +1,12 @@
-// These tests find every route by themselves, including any that's added later.
+// The first three tests find every route by themselves, including any that's added later.
+import tasks
 import server/access_test { Customer }
 import server/request_search
-import server/scenarios { anonymous, TestClient }
+import server/scenarios { anonymous, Reply, TestClient, wait }
 import server/two_worlds
 import ./scenes {
   approve_as_read, change_standing, first_edits, id_of, join, log_in, request_reevaluation, submit,
-  with_server,
+  try_log_in, with_server,
 }
 
 with scenarios
@@ -70,5 +71,55 @@ test "a stranger, or someone who is shut out, can't tell what the desk holds" {
     })
 
     for outsider in outsiders { _ = request_reevaluation(outsider, id) }
+  })
+}
+
+type Mishap =
+  | wrong_link
+  | shut_out
+  | too_many_requests
+  | missing_field
+  | role_changed
+  | no_such_page
+
+fn suffer(mishap: Mishap) -> Reply {
+  match mishap {
+    :wrong_link => anonymous().post("/password", "code=abc&password=a+new+phrase", :form)
+    :shut_out => {
+      _ = join("rex", "reviewer")
+      _ = change_standing("rex", "reviewer", is_active: false)
+      try_log_in("rex", "rex+password")
+    }
+    :too_many_requests => {
+      for _ in 0..70 {
+        _ = anonymous().post("/forgot", "email=eve@example.com", :form)
+      }
+
+      anonymous().post("/forgot", "email=eve@example.com", :form)
+    }
+    :missing_field => anonymous().post("/login", "password=a+guess", :form)
+    :role_changed => {
+      ada = join("ada", "administrator")
+      path = "/proposals/{submit(ada, 0, first_edits)}/reevaluate"
+      tasks.map_index(2, i => {
+        if i == 0 {
+          return ada.with_slow_body(20s).post(path, "slowly=sent", :form)
+        }
+
+        wait(5s)
+        change_standing("ada", "reviewer")
+      })[0]
+    }
+    :no_such_page => log_in("owner").get("/proposals/nothing")
+  }
+}
+
+test "a page explains a refusal in words, and never by a code" {
+  with_server(() => {
+    refused = suffer(each(Mishap.all))
+    notice =
+      refused.body.cut_text("<p class='notice'>").1?.cut('<').0 else panic("there's no notice")
+    expect 400 <= refused.status() < 500
+    expect notice.words().count() >= 3 and not notice.contains("_")
   })
 }
