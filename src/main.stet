@@ -65,7 +65,21 @@ fn error_response(request: http.Request, failure: error.Error) -> http.Response 
     return accounts.sign_in_page(401, "", next)
   }
 
-  layout.public_page(failure.status, "That didn't work", layout.notice(failure.public_message()))
+  layout.public_page(failure.status, "That didn't work", layout.notice(explain(failure)))
+}
+
+// The library gives some refusals only a code, which means nothing to a person.
+fn explain(failure: error.Error) -> Text {
+  code = failure.client_code()
+  message = failure.public_message()
+  if code.is_empty() or not message.ends_with(code) { message } else { sentence_for(code) }
+}
+
+table sentence_for(code: Str) -> Str {
+  "bad_code" => "This link has expired or been used. Ask for a new one, or for a new invitation."
+  "shut_out" => "The desk's owner has shut this account out."
+  "too_many" => "There have been too many tries. Wait a while, and then try again."
+  else       => "The desk refused that. Go back, reload the page and try again."
 }
 
 fn main() {

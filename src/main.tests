@@ -74,13 +74,14 @@ test "a stranger, or someone who is shut out, can't tell what the desk holds" {
   })
 }
 
-type Mishap =
-  | wrong_link
-  | shut_out
-  | too_many_requests
-  | missing_field
-  | role_changed
-  | no_such_page
+table Mishap        | status: Int {
+  wrong_link        | 403
+  shut_out          | 403
+  too_many_requests | 429
+  missing_field     | 400
+  role_changed      | 503  // The library asks for a retry, if a slow request's rank has gone down.
+  no_such_page      | 404
+}
 
 fn suffer(mishap: Mishap) -> Reply {
   match mishap {
@@ -116,10 +117,11 @@ fn suffer(mishap: Mishap) -> Reply {
 
 test "a page explains a refusal in words, and never by a code" {
   with_server(() => {
-    refused = suffer(each(Mishap.all))
+    mishap = each(Mishap.all)
+    refused = suffer(mishap)
     notice =
       refused.body.cut_text("<p class='notice'>").1?.cut('<').0 else panic("there's no notice")
-    expect 400 <= refused.status() < 500
+    expect refused.status() == mishap.status
     expect notice.words().count() >= 3 and not notice.contains("_")
   })
 }
