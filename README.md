@@ -13,7 +13,7 @@ approved proposal becomes the next revision.
 
 | Setting | Meaning |
 |-|-|
-| `OWNER_EMAIL`, `OWNER_PASSWORD` | The owner's account, which is made once for each address |
+| `OWNER_EMAIL`, `OWNER_PASSWORD` | The owner's account, which is made once for each address. A new address adds an owner, and the old one keeps their access |
 | `PUBLIC_URL` | The desk's address, for links in mail. Required |
 | `MAIL_FROM` | The address that mail comes from. Required |
 | `SMTP` | A relay's `HOST:PORT`, or `log` to print mail instead of sending it. Required |
@@ -86,7 +86,8 @@ cookie from `POST /login`. There are also `/logout`, `/forgot`, `/password` and 
 | `PUT /api/people/:id` | The owner | Set someone's `role` and `is_active` |
 
 A plan can have 1,000 rules, a proposal 2,000 edits, and the desk 10,000 test numbers. A number or a
-pattern can have 32 digits, and a request's body 2 MB.
+pattern can have 32 digits, and a request's body 2 MB. Every proposal stays in memory, and takes about
+0.3 MB if its plan has 1,000 ordinary rules.
 
 ## What's proved, and what's tested
 
@@ -113,6 +114,7 @@ Proved for every route, including any that's added later, and also checked at ev
   and its base is current. It's then the next revision, with the rules that the proposal had.
 - Only an administrator or a reviewer can add a test number, and only a reviewer can remove one.
   `test_numbers_version` goes up whenever they change, and never goes down.
+- In each of these, a person needs their role both as their request begins and as it's saved.
 
 Proved of any desk that began empty, however many changes it has had:
 - Each revision is the one before it, with one approved proposal's edits.
@@ -132,8 +134,8 @@ Proved of today's routes and mail:
   the owner counts as staff is only tested.
 
 The proofs about routes rely on the server library's store, sign-in and job queue. They don't show
-that a valid request succeeds, so that's tested. The limit of 10,000 test numbers isn't proved, but
-is checked at every write.
+that a valid request succeeds, or saves just what was sent, so that's tested. The limit of 10,000
+test numbers isn't proved, but is checked at every write.
 
 Only tested:
 - The whole desk against a plain model, over generated histories of proposals, decisions, test
@@ -141,8 +143,10 @@ Only tested:
 - Reading an older revision, looking up a number in one, and the front page.
 - Mail across outages and crashes, an approval across crashes, and several decisions at once.
 - Signing in, invitations, shutting someone out, and each route's reply to the wrong role.
+- That the pages' forms take the addresses and comments that the desk does, and that a page explains
+  a refusal in words. The tests imitate a browser, and no real one has been tried.
 - That no reply to a stranger, or to someone who is shut out, depends on the plan, the proposals or
   the test numbers.
 - The largest sizes, in test/largest.sh.
 
-`SMTP_LOGIN` hasn't been tried with a real relay.
+`SMTP_LOGIN` has been tried by hand against a small local relay with STARTTLS, but not a hosted one.
