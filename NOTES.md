@@ -4,27 +4,10 @@
 - **Should a new owner replace the old one?** Changing `OWNER_EMAIL` adds an owner. The old one can
   still sign in and invite people, and nobody can shut them out. The alternative is to shut out every
   owner but the one that the setting names.
-- **How many proposals must the desk hold?** Each keeps its whole plan in memory for good, even if
-  it's rejected: about 0.3 MB for 1,000 ordinary rules. With 512 MB, about 1,000 of those fill the
-  desk, which then refuses new ones until it's given more memory. The alternatives are to keep
-  proposals on disk, or to remove old rejected ones.
-- **Who should hear that a reviewer's mail was refused?** If the relay refuses an address or a message
-  for good, or is down for three days, only the log says so, and the mail can't be sent again. The
-  alternative is a route where the owner sees such mail and retries it.
-- **Should it take more than one reviewer to remove a test number?** Any reviewer can, and no page
-  shows that they did. That includes an author who has since become a reviewer, who can so take a
-  number off their own proposal's list.
-- **What does an edit mean on a later revision?** A position would point at another rule once an
-  earlier one is inserted, so here each rule has a name, and edits refer to names. Re-evaluating
-  makes the same edits to the current revision, and is refused if one of them no longer applies.
-  A rule that's removed and inserted again under the same name counts as the same rule, even if it
-  now matches other numbers. The alternative is to refuse if a rule that an edit names has changed.
 - **Which test numbers does a list cover?** Those that are stored now, even for a proposal that was
   decided before they were added. The list that a reviewer saw isn't kept, so an approved proposal's
   page can show numbers that they never saw, and lose ones that they did. The alternative is to save
   the list with the decision.
-- **Who approves?** One reviewer is enough. Administrators don't review, and reviewers don't propose.
-- **How does a rule rewrite a number?** It strips some leading digits, and then prepends some.
 
 ## Rules that must always hold
 1. A number goes where the first rule that matches it says, and is unrouted if none does. A pattern
@@ -40,6 +23,14 @@
 7. Only people whom the owner has let in see or change anything.
 
 ## Other rules
+- One reviewer is enough to approve. Administrators don't review, and reviewers don't propose.
+- One reviewer is enough to remove a test number, even an author who has since become a reviewer. No
+  page shows who did.
+- Edits refer to rules by name, even if another rule has since taken that name. Re-evaluating makes
+  the same edits to the current revision, and is refused if one of them no longer applies.
+- A rule strips, and then prepends.
+- Every proposal keeps its whole plan in memory for good, even if it's rejected. With 512 MB, about
+  1,000 proposals of 1,000 rules fill the desk, which refuses new ones until it's given more memory.
 - A proposal may be made against any revision. If that isn't the current one, it starts out of date.
 - A number isn't listed if a different rule would send it to the same place with the same digits.
 - A list is in the order of its numbers as text, so 011 comes before 1.
@@ -57,6 +48,8 @@
 - A queued mail is dropped if its proposal is decided or re-evaluated first, or its reviewer loses
   that role. One that fails is tried for three days, unless the relay refuses its address or its
   message for good. After a crash it may arrive twice.
+- Only the log says that a mail was given up on, and it can't be sent again. The front page lists
+  what awaits review.
 - People are shut out and never deleted, so that proposals and decisions keep their names.
 - The owner is trusted, since they could invite two addresses of their own.
 - In the CSV, a ' goes before what a spreadsheet would run, or alter as a number, such as =1+1 or
