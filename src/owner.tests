@@ -1,5 +1,14 @@
-import server/scenarios { TestClient, anonymous, checkpoint, send_sigterm, start }
-import ./scenes { join, log_in, mailed_code, send_invitation, try_log_in, with_server }
+import settings
+import server/members
+import server/saved_state
+import server/scenarios { TestClient, anonymous, as_user, checkpoint, send_sigterm, start }
+import ./access { Role }
+import ./main
+import ./state { database }
+import ./scenes {
+  usual_settings, change_standing, join, log_in, mailed_code, send_invitation, try_log_in,
+  with_server,
+}
 
 with scenarios
 
@@ -7,7 +16,7 @@ with scenarios
 fn people_seen_by(owner: TestClient) -> List<Text> {
   listed = owner.get("/api/people")
   List.filled_by(listed.int_at("people.size"), i => {
-    name = "{listed.text_at("people.{i}.email").cut('@').0}"
+    name = listed.text_at("people.{i}.email").cut('@').0.lower_ascii()
     standing = if listed.json_at("people.{i}.is_active") == "true" { "active" } else { "out" }
     "{name} {listed.text_at("people.{i}.role")} {standing}"
   })
@@ -56,5 +65,122 @@ test "a replaced owner is shut out until they're named again, and a failed hando
     expect first.get("/api/people").status() == 401
     expect anonymous().post("/password", link, :form).status() == 403
     expect try_log_in("olga", "olga+password").status() == 403
+  })
+}
+
+// Older builds added each owner whom the setting named, and left the others as they were.
+fn add_owner_as_older_build() {
+  options = members.Options { names: :confirmed_emails, token_transport: :cookie }
+  with saved_state.Store = database.open(saved_state.Options { members: options }) {
+    members.add_admin_from_env("OWNER_EMAIL", "OWNER_PASSWORD", database, Role.owner.rank)
+  }
+}
+
+fn either_build() -> u8 {
+  if not settings.has("OLDER") { return main.main() }
+  add_owner_as_older_build() catch e { panic("{e}") }
+  0
+}
+
+// Ada is an administrator, and Rex a reviewer who is shut out. The others can only be owners.
+type Person = owner | olga | omar | ada | rex
+type Spelling = plain | capitals | padded
+
+type Restart =
+  | naming(Person, Spelling, has_good_password: Bool)
+  | naming_nobody
+  | after_older_build_named(Person)
+
+// `cookies` are from each of their sign-ins, and the first `ended` of those must never work again.
+data Account { role: Role, is_active: Bool = true, cookies: List<TestClient> = [], ended: Size = 0 }
+
+data Model { accounts: Map<Person, Account> }
+
+fn Model.restart(edit self, restart: Restart) {
+  match restart {
+    :naming(person, spelling, has_good_password) => {
+      address = match spelling {
+        :plain => "{person.name}@example.com"
+        :capitals => "{person.name.upper_ascii()}@Example.com"
+        :padded => " {person.name}@example.com\n"
+      }
+
+      // An owner keeps the password that they had, whatever the setting says.
+      is_new = not @accounts.has(person)
+      password = if not has_good_password {
+        "x"
+      } else if is_new {
+        "{person.name} password"
+      } else {
+        "another phrase"
+      }
+
+      given: List<Text> = ["OWNER_EMAIL={address}", "OWNER_PASSWORD={password}"]
+      if person is :ada | :rex or is_new and not has_good_password {
+        expect is_refused(given, "OWNER_")
+        return start(["OWNER_EMAIL="])
+      }
+
+      start(given)
+      _ = @accounts.get_or_insert(person, Account { role: :owner })
+      for holder, edit account in @accounts {
+        if account.role is :owner { account.is_active = holder == person }
+        if not account.is_active { account.ended = account.cookies.size }
+      }
+    }
+    :naming_nobody => start(["OWNER_EMAIL="])
+    :after_older_build_named(person) => {
+      start([
+        "OLDER=1",
+        "OWNER_EMAIL={person.name}@example.com",
+        "OWNER_PASSWORD={person.name} password",
+      ])
+      start(["OLDER=", "OWNER_EMAIL="])
+      _ = @accounts.get_or_insert(person, Account { role: :owner })
+    }
+  }
+}
+
+fn Model.compare(edit self) {
+  people = @accounts.map((person, account) => {
+    "{person.name} {account.role.name} {if account.is_active { "active" } else { "out" }}"
+  })
+
+  for person, edit account in @accounts {
+    reply = try_log_in(person.name, "{person.name}+password")
+    expect reply.status() == if account.is_active { 303 } else { 403 }
+    if account.is_active { account.cookies.push(as_user(person.name).with_login(reply)) }
+    for i, client in account.cookies {
+      expect client.get("/api/plan").status() == if i < account.ended { 401 } else { 200 }
+    }
+
+    if account.role is :owner and account.is_active {
+      expect people_seen_by(as_user(person.name).with_login(reply)) == people
+    }
+  }
+}
+
+type Restarts = List<Restart> where it.size <= 8
+
+test "after any restarts, each person has just the access that the settings gave them" (
+  restarts: Restarts,
+) {
+  set_time_limit(5m)
+  scenarios.run(either_build, settings: usual_settings(), () => {
+    _ = (join("ada", "administrator"), join("rex", "reviewer"))
+    expect change_standing("rex", "reviewer", is_active: false).status() == 204
+    var model = Model {
+      accounts: Map.of_pairs([
+        (Person.owner, Account { role: :owner }),
+        (Person.ada, Account { role: :administrator }),
+        (Person.rex, Account { role: :reviewer, is_active: false }),
+      ]),
+    }
+
+    model.compare()
+    for restart in restarts {
+      model.restart(restart)
+      model.compare()
+    }
   })
 }

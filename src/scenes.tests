@@ -6,17 +6,17 @@ import server/scenarios {
 }
 import ./main
 
-pub fn with_server(scene: fn()) {
-  settings: List<Text> = [
+pub fn usual_settings() -> List<Text> {
+  [
     "OWNER_EMAIL=owner@example.com",
     "OWNER_PASSWORD=owner password",
     "PUBLIC_URL=http://localhost:8090",
     "MAIL_FROM=desk@example.com",
     "SMTP={mail_relay_address("smtp")}",
   ]
-
-  scenarios.run(main.main, settings: settings, scene)
 }
+
+pub fn with_server(scene: fn()) { scenarios.run(main.main, settings: usual_settings(), scene) }
 
 pub fn try_log_in(name: Str, password: Str) -> Reply {
   anonymous().post("/login", "email={name}@example.com&password={password}", :form)
