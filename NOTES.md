@@ -1,9 +1,6 @@
 # Notes
 
 ## Open questions about the spec
-- **Should a new owner replace the old one?** Changing `OWNER_EMAIL` adds an owner. The old one can
-  still sign in and invite people, and nobody can shut them out. The alternative is to shut out every
-  owner but the one that the setting names.
 - **Which test numbers does a list cover?** Those that are stored now, even for a proposal that was
   decided before they were added. The list that a reviewer saw isn't kept, so an approved proposal's
   page can show numbers that they never saw, and lose ones that they did. The alternative is to save
@@ -21,6 +18,7 @@
    is never removed, and keeps its author and its edits.
 6. Reviewers are mailed when a proposal awaits them, even across a crash or a mail outage.
 7. Only people whom the owner has let in see or change anything.
+8. Once the desk has started with `OWNER_EMAIL` set, no other owner can see or change anything.
 
 ## Other rules
 - One reviewer is enough to approve. Administrators don't review, and reviewers don't propose.
@@ -51,6 +49,11 @@
 - Only the log says that a mail was given up on, and it can't be sent again. The front page lists
   what awaits review.
 - People are shut out and never deleted, so that proposals and decisions keep their names.
+- `OWNER_EMAIL` is compared as at sign-in, so its case and any spaces around it don't matter. If it's
+  empty, it counts as not set.
+- A handover is saved as the desk starts, and stands even if the desk then can't listen on its port.
+- A former owner's sessions and password links stay ended, even if they're named again. No route can
+  change their standing. An invitation that they sent can still be accepted.
 - The owner is trusted, since they could invite two addresses of their own.
 - In the CSV, a ' goes before what a spreadsheet would run, or alter as a number, such as =1+1 or
   011. A label such as Mar 3 may still be taken for a date. The JSON has the exact values.

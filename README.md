@@ -13,13 +13,19 @@ approved proposal becomes the next revision.
 
 | Setting | Meaning |
 |-|-|
-| `OWNER_EMAIL`, `OWNER_PASSWORD` | The owner's account, which is made once for each address. A new address adds an owner, and the old one keeps their access |
+| `OWNER_EMAIL`, `OWNER_PASSWORD` | The desk's one active owner. The password is only used to make their account, the first time that they're named |
 | `PUBLIC_URL` | The desk's address, for links in mail. Required |
 | `MAIL_FROM` | The address that mail comes from. Required |
 | `SMTP` | A relay's `HOST:PORT`, or `log` to print mail instead of sending it. Required |
 | `SMTP_LOGIN` | `user:password@HOST`, if the relay needs a login |
 | `HOST`, `PORT`, `DATA` | Where it listens and keeps its data: `127.0.0.1`, `8080` and `data` by default |
 | `STET_BEHIND_PROXY` | Set it to `https` when a proxy with TLS is in front |
+
+To hand the desk over, restart it with another `OWNER_EMAIL`. Before it answers any request, it shuts
+out every other owner. They stay in the list of people, and those whom they invited keep their access.
+Naming a former owner makes them the owner again, with the password that they had. If the setting
+names an administrator or a reviewer, or the new account can't be made, the desk says why and refuses
+to start. Then, or if `OWNER_EMAIL` isn't set, nobody's access changes.
 
 ## A first proposal
 
@@ -142,6 +148,7 @@ Only tested:
   numbers and crashes. It compares the current plan, and each list in its page, its CSV and its JSON.
 - Reading an older revision, looking up a number in one, and the front page.
 - Mail across outages and crashes, an approval across crashes, and several decisions at once.
+- Handing the desk over, against a plain model, over generated histories of restarts.
 - Signing in, invitations, shutting someone out, and each route's reply to the wrong role.
 - That the pages' forms take the addresses and comments that the desk does, and that a page explains
   a refusal in words. The tests imitate a browser, and no real one has been tried.

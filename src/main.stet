@@ -18,6 +18,7 @@ import ./desk_page
 import ./layout
 import ./mail_settings { MailSettings }
 import ./notices
+import ./owner
 import ./passwords
 import ./people
 import ./proposal_page
@@ -97,7 +98,7 @@ fn main() {
   // Check the settings first, since opening the data may upgrade it, and that can't be undone.
   http_config.validate(host)
   with saved_state.Store = database.open(saved_state.Options { members: member_options }) {
-    members.add_admin_from_env("OWNER_EMAIL", "OWNER_PASSWORD", database, Role.owner.rank)
+    owner.install()
     cores.each(config.core_count(port), _ => {
       with mail.Transport = mail_settings.relay() {
         http.serve(

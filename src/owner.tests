@@ -1,16 +1,22 @@
+import json
 import settings
 import server/members
 import server/saved_state
-import server/scenarios { TestClient, anonymous, as_user, checkpoint, send_sigterm, start }
+import server/scenarios {
+  TestClient, anonymous, as_user, checkpoint, consistently, program_is_running, send_sigterm,
+  set_peer, start, wait,
+}
 import ./access { Role }
 import ./main
 import ./state { database }
 import ./scenes {
-  usual_settings, change_standing, join, log_in, mailed_code, send_invitation, try_log_in,
+  id_of, usual_settings, change_standing, join, log_in, mailed_code, send_invitation, try_log_in,
   with_server,
 }
 
 with scenarios
+
+const olga_takes_over: List<Text> = ["OWNER_EMAIL=olga@example.com", "OWNER_PASSWORD=olga password"]
 
 // A line for each person, as in "ada administrator active".
 fn people_seen_by(owner: TestClient) -> List<Text> {
@@ -24,7 +30,7 @@ fn people_seen_by(owner: TestClient) -> List<Text> {
 
 // Returns whether the desk exits with a failure, and logs this reason.
 fn is_refused(settings: [Text], reason: Str) -> Bool {
-  send_sigterm()
+  if program_is_running() { send_sigterm() }
   since = checkpoint()
   start(settings)
   since.exit_codes() is [code] and code != 0 and since.was_logged(reason)
@@ -38,7 +44,7 @@ test "a replaced owner is shut out until they're named again, and a failed hando
     expect anonymous().post("/forgot", "email=owner@example.com", :form).status() == 200
     link = "code={mailed_code(since, "owner")}&password=a+new+phrase"
 
-    start(["OWNER_EMAIL=olga@example.com", "OWNER_PASSWORD=olga password"])
+    start(olga_takes_over)
     expect first.get("/api/people").status() == 401
     expect try_log_in("owner", "owner+password").status() == 403
     expect anonymous().post("/password", link, :form).status() == 403
@@ -65,6 +71,78 @@ test "a replaced owner is shut out until they're named again, and a failed hando
     expect first.get("/api/people").status() == 401
     expect anonymous().post("/password", link, :form).status() == 403
     expect try_log_in("olga", "olga+password").status() == 403
+  })
+}
+
+test "a handover that can't be made says why, and leaves the owner as they were" {
+  with_server(() => {
+    first = log_in("owner")
+    expect send_invitation(first, "eve", "reviewer").status() == 201
+    (address, password, reason) = each(
+      ("eve@example.com", "eve password", "an administrator or a reviewer"),
+      ("olga", "olga password", "OWNER_EMAIL: it isn't an email address"),
+      (" ", "olga password", "OWNER_EMAIL: it isn't an email address"),
+      ("olga@example.com", "", "OWNER_PASSWORD: it isn't set"),
+      ("olga@example.com", "password", "most common"),
+      ("olga@example.com", "olga password\n", "OWNER_PASSWORD"),
+    )
+
+    expect is_refused(["OWNER_EMAIL={address}", "OWNER_PASSWORD={password}"], reason)
+    start(["OWNER_EMAIL="])
+    expect people_seen_by(first) == ["owner owner active", "eve reviewer active"]
+  })
+}
+
+test "no route changes a former owner's standing" {
+  with_server(() => {
+    path = "/api/people/{id_of("owner")}"
+    start(olga_takes_over)
+    olga = log_in("olga")
+    role = each("reviewer", "administrator")
+    for is_active in [true, false] {
+      standing = json.object().put("role", role).put("is_active", is_active).finish()
+      expect olga.put(path, standing).status() == 403
+    }
+
+    expect send_invitation(olga, "owner", role).status() == 409
+    expect people_seen_by(olga) == ["owner owner out", "olga owner active"]
+  })
+}
+
+test "mail that's waiting at a handover still invites people, but has no link for the old owner" {
+  with_server(() => {
+    set_peer("smtp", :down)
+    since = checkpoint()
+    expect anonymous().post("/forgot", "email=owner@example.com", :form).status() == 200
+    expect send_invitation(log_in("owner"), "eve", "reviewer").status() == 201
+    wait(5s)
+    start(olga_takes_over)
+    set_peer("smtp", :ok)
+
+    form = "code={mailed_code(since, "eve")}&password=eve+password"
+    expect anonymous().post("/password", form, :form).status() == 303
+    expect log_in("eve").get("/").status() == 200
+
+    for name in ["owner", "olga"] {
+      expect anonymous().post("/forgot", "email={name}@example.com", :form).status() == 200
+    }
+
+    _ = mailed_code(since, "olga")
+    expect consistently(1m, () => since.outgoing_calls("MAIL owner@example.com").is_empty())
+  })
+}
+
+test "whatever fails, a desk that was started for a new owner never serves the old one" {
+  set_time_limit(5m)
+  with_server(() => {
+    first = log_in("owner")
+    simulate(() => {
+      start(olga_takes_over)
+      expect first.get("/api/people").end is not :status(200)
+    })
+
+    start(["OWNER_EMAIL="])
+    expect people_seen_by(log_in("olga")) == ["owner owner out", "olga owner active"]
   })
 }
 
