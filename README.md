@@ -138,6 +138,9 @@ Proved of today's routes and mail:
 - Every route needs a sign-in, apart from `/login`, `/forgot`, `/password` and `/healthz`. The routes
   under `/api/people` are for the server's staff, and never give anyone the owner's role. That only
   the owner counts as staff is only tested.
+- The desk serves no request until it has dealt with `OWNER_EMAIL`, and no route gets the unlimited
+  permission that a handover uses. Given the list of people and the named owner, a handover shuts
+  out every other owner, and nobody else. Finding or adding the named owner is only tested.
 
 The proofs about routes rely on the server library's store, sign-in and job queue. They don't show
 that a valid request succeeds, or saves just what was sent, so that's tested. The limit of 10,000

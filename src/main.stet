@@ -30,6 +30,9 @@ import ./test_numbers
 // No other route can approve without the form that says which list was read.
 claim never uses State.approve except [decisions.approve]
 
+// No route can change an owner's standing, since staff can only change those of a lower rank.
+claim never uses members.allowed_by_app except [owner.install]
+
 const member_options = members.Options { names: :confirmed_emails, token_transport: :cookie }
 
 fn add_routes(edit router: http.Router<Text>, site: MailSettings) {
@@ -84,6 +87,8 @@ table sentence_for(code: Str) -> Str {
 }
 
 fn main() {
+  claim before http.serve { owner.install returned _ }
+
   system.private_file_modes()  // so that this machine's other users can't read what it saves
   host = settings.host("HOST") else "127.0.0.1"
   port = settings.port("PORT") else 8080

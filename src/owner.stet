@@ -42,13 +42,31 @@ inline fn add(edit tx: Tx, address: Str, password: PasswordHash) -> Member {
 }
 
 inline fn hand_over(edit tx: Tx, owner: Member) {
-  tx.allow_when_full()
+  tx.allow_when_full()  // so that a desk that's full of proposals can still be handed over
   if owner.disabled {
     members.enable(edit tx, owner.id, members.allowed_by_app(), database)
   }
 
-  for member in tx.members.list().items {
-    if member.role == Role.owner.rank and member.id != owner.id and not member.disabled {
+  shut_out_other_owners(edit tx, tx.members.list().items, owner.id)
+}
+
+inline fn shut_out_other_owners(edit tx: Tx, people: [Member], owner_id: Str) {
+  // No other owner is left active.
+  claim if succeeds {
+    every member in people {
+      if member.role == Role.owner.rank and member.id != owner_id and not member.disabled {
+        members.disable(id: member.id) returned _
+      }
+    }
+  }
+
+  // Nobody else is shut out.
+  claim before members.disable(_, id, _, _) {
+    id != owner_id and any member in people { member.id == id and member.role == Role.owner.rank }
+  }
+
+  for member in people {
+    if member.role == Role.owner.rank and member.id != owner_id and not member.disabled {
       members.disable(edit tx, member.id, members.allowed_by_app(), database)
     }
   }
