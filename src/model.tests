@@ -92,6 +92,9 @@ fn call(rules: [ModelRule], dialed: Dialed) -> Text {
   "trunk {rule.trunk.name} as {rule.prefix()}{dialed.digits}"
 }
 
+// `version` counts the times that they've changed.
+data Stored { numbers: List<Dialed> = [], version: Int = 0 }
+
 // `form` is what the reviewer would send from the page that they last read, and `is_read` says
 // whether that page is still up to date.
 data ModelProposal {
@@ -99,6 +102,7 @@ data ModelProposal {
   edits: List<ModelEdit>,
   base: Size,
   verdict: Text? = none,
+  stored_when_decided: Stored? = none,
   form: Text,
   is_read: Bool = true,
 }
@@ -106,7 +110,7 @@ data ModelProposal {
 data Desk {
   revisions: List<List<ModelRule>> = [[]],
   proposals: List<ModelProposal> = [],
-  numbers: List<Dialed> = [],
+  stored: Stored = Stored {},
 }
 
 fn Desk.current(self) -> Size { @revisions.size - 1 }
@@ -150,6 +154,7 @@ fn Desk.act(edit self, action: Action, ada: TestClient, rex: TestClient) {
         == status(is_allowed)
       if is_allowed {
         proposal.verdict = "approved"
+        proposal.stored_when_decided = @stored
         @revisions.push(edited(@revisions[current], proposal.edits) else panic("they applied"))
       }
     }
@@ -157,7 +162,10 @@ fn Desk.act(edit self, action: Action, ada: TestClient, rex: TestClient) {
       edit proposal = @proposals[@pick(back)]
       expect rex.post("/proposals/{proposal.id}/reject", "", :form).status()
         == status(proposal.verdict is none)
-      if proposal.verdict is none { proposal.verdict = "rejected" }
+      if proposal.verdict is none {
+        proposal.verdict = "rejected"
+        proposal.stored_when_decided = @stored
+      }
     }
     :reevaluate(back) => {
       edit proposal = @proposals[@pick(back)]
@@ -170,15 +178,16 @@ fn Desk.act(edit self, action: Action, ada: TestClient, rex: TestClient) {
       }
     }
     :add_or_remove(dialed) => {
-      if @numbers.find(dialed) is some(at) {
+      if @stored.numbers.find(dialed) is some(at) {
         expect rex.delete("/api/test-numbers/{dialed.digits}").status() == 204
-        _ = @numbers.remove(at)
+        _ = @stored.numbers.remove(at)
       } else {
         body = "\{\"numbers\":[\{\"number\":\"{dialed.digits}\",\"label\":\"{dialed.name}\"}]}"
         expect ada.post("/api/test-numbers", body).status() == 204
-        @numbers.push(dialed)
+        @stored.numbers.push(dialed)
       }
 
+      @stored.version += 1
       for edit proposal in @proposals { proposal.is_read = false }
     }
     :crash => {
@@ -202,8 +211,9 @@ fn Desk.compare(self, rex: TestClient) {
   for proposal in @proposals {
     base = @revisions[proposal.base]
     proposed = edited(base, proposal.edits) else panic("they applied")
+    stored = proposal.stored_when_decided else @stored
     lines = Dialed.all
-      .filter(dialed => @numbers.has(dialed) and call(base, dialed) != call(proposed, dialed))
+      .filter(dialed => stored.numbers.has(dialed) and call(base, dialed) != call(proposed, dialed))
       .map(dialed => "{dialed.digits}|{dialed.name}|{call(base, dialed)}|{call(proposed, dialed)}")
 
     shown = rex.get("/api/proposals/{proposal.id}")
@@ -212,7 +222,14 @@ fn Desk.compare(self, rex: TestClient) {
         else if proposal.base == @current() { "awaiting_review" } else { "out_of_date" })
     expect json_lines(shown) == lines
     expect csv_lines(rex.get("/proposals/{proposal.id}/changes.csv").body) == lines
-    expect page_lines(rex.get("/proposals/{proposal.id}").body) == lines
+    expect shown.int_at("test_numbers_version") == stored.version
+
+    page = rex.get("/proposals/{proposal.id}").body
+    count = stored.numbers.size
+    expect page_lines(page) == lines
+    expect page.contains(
+      if count == 0 { "nothing was checked" } else { ">{lines.size} of {count} test" }
+    )
   }
 }
 
