@@ -1,10 +1,7 @@
 # Notes
 
 ## Open questions about the spec
-- **Which test numbers does a list cover?** Those that are stored now, even for a proposal that was
-  decided before they were added. The list that a reviewer saw isn't kept, so an approved proposal's
-  page can show numbers that they never saw, and lose ones that they did. The alternative is to save
-  the list with the decision.
+None.
 
 ## Rules that must always hold
 1. A number goes where the first rule that matches it says, and is unrouted if none does. A pattern
@@ -19,6 +16,8 @@
 6. Reviewers are mailed when a proposal awaits them, even across a crash or a mail outage.
 7. Only people whom the owner has let in see or change anything.
 8. Once the desk has started with `OWNER_EMAIL` set, no other owner can see or change anything.
+9. A decision is never saved without its list, which has just the test numbers, stored at that
+   moment, that the proposal would change. That list never changes.
 
 ## Other rules
 - One reviewer is enough to approve. Administrators don't review, and reviewers don't propose.
@@ -31,6 +30,10 @@
   1,000 proposals of 1,000 rules fill the desk, which refuses new ones until it's given more memory.
 - A proposal may be made against any revision. If that isn't the current one, it starts out of date.
 - A number isn't listed if a different rule would send it to the same place with the same digits.
+- A rejection keeps the list against the proposal's own base, even if that's out of date. Its test
+  numbers are those stored as it's saved, which may not be the ones that the reviewer read.
+- A proposal that was decided before lists were kept still follows today's test numbers. Its page says
+  so, but its CSV and its JSON don't.
 - A list is in the order of its numbers as text, so 011 comes before 1.
 - If any test number is added or removed while a reviewer reads a page, they have to reload it
   before they can approve.

@@ -5,6 +5,9 @@ a page that lists the stored test numbers whose destination or rewritten digits 
 Reviewers are mailed a link to it, can download the list, and approve or reject the proposal. An
 approved proposal becomes the next revision.
 
+An open proposal's list follows today's test numbers. A decision fixes it: from then on the page, the
+CSV and the JSON give the list as it stood, with its count of test numbers and `test_numbers_version`.
+
 ## Running it
 
     stet build

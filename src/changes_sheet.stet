@@ -24,7 +24,7 @@ fn download(_: SignedIn<Text>, request: Request, id: Str) -> Response {
     // `:words` stops a spreadsheet from dropping a number's leading zeros, or running a label.
     var sheet = csv.Writer.for_people(',', List.filled(columns.size, csv.ColumnFormat.words))
     sheet.write_row(columns)
-    for change in shown.changes {
+    for change in shown.list.changes {
       sheet.write_cell(change.tested.number)
       sheet.write_cell(change.tested.label)
       write_route(edit sheet, change.before)

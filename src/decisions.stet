@@ -37,14 +37,10 @@ fn approve(caller: SignedIn<Text>, request: Request, id: Str, form: Approval) ->
 
 data Rejection is http.Form { comment: Text = "" }
 
-// Rejecting changes no routing, so it's allowed even if the proposal is out of date.
 fn reject(caller: SignedIn<Text>, request: Request, id: Str, form: Rejection) -> Response {
   database.write(request, caller, (state, tx) => {
     access.permit(tx, :decide)
-    var proposal = error.found(state.proposals.get(id))
-    if proposal.decision is not none { fail Refusal.decided.conflict() }
-    proposal.decision = decision(tx, :rejected, form.comment)
-    state.proposals.put(id, proposal)
+    state.reject(id, decision(tx, :rejected, form.comment))
     http.redirect("/proposals/{id}")
   })
 }

@@ -10,6 +10,9 @@ pub data TestNumber is Json { number: Number, label: Label = "" }
 // `before` or `after` is none if the number is unrouted there.
 pub data Change { tested: TestNumber, before: Route?, after: Route? }
 
+// A proposal's list, and which test numbers it covers. `tested_count` includes the unchanged ones.
+pub data ChangeList { test_numbers_version: Int, tested_count: Int, changes: List<Change> }
+
 // Keeps the order of `numbers`.
 pub fn changes(base: [Rule], proposed: [Rule], numbers: [TestNumber]) -> List<Change> {
   claim result.map(change => change.tested) == numbers.filter(tested => {

@@ -230,6 +230,7 @@ fn Desk.compare(self, rex: TestClient) {
     expect page.contains(
       if count == 0 { "nothing was checked" } else { ">{lines.size} of {count} test" }
     )
+    expect page.contains("the list as it stood") == (proposal.verdict is not none)
   }
 }
 

@@ -28,6 +28,7 @@ fn render(shown: Review, caller: SignedIn<Text>, people: Members) -> Response {
     and judged against revision {shown.proposal.base}.</p>
     {status_section(shown, people)}
     <h2>Test numbers that would change</h2>
+    {list_note(shown)}
     {changes_section(shown)}
     <h2>Edits</h2>
     <ol>{edit_items}</ol>
@@ -85,7 +86,7 @@ fn actions(shown: Review, caller: SignedIn<Text>) -> Html {
       <h2>Your decision</h2>
       <form method="post" action="/proposals/{shown.id}/approve">
         <input type="hidden" name="base" value="{shown.proposal.base}">
-        <input type="hidden" name="test_numbers_version" value="{shown.test_numbers_version}">
+        <input type="hidden" name="test_numbers_version" value="{shown.list.test_numbers_version}">
         <label>Comment <textarea name="comment" rows="3" maxlength="2000"></textarea></label>
         <button disabled={cannot_approve}>Approve</button>
         <button formaction="/proposals/{shown.id}/reject">Reject</button>
@@ -96,20 +97,29 @@ fn actions(shown: Review, caller: SignedIn<Text>) -> Html {
   forms
 }
 
+fn list_note(shown: Review) -> Html {
+  if shown.proposal.decision is none { return "" }
+  if shown.is_kept {
+    return "<p>This is the list as it stood when the proposal was decided.</p>"
+  }
+
+  "<p class='notice'>The list at the time of the decision wasn't kept. This one uses today's test numbers.</p>"
+}
+
 fn changes_section(shown: Review) -> Html {
   // An empty list would otherwise look like good news.
-  if shown.tested_count == 0 {
+  if shown.list.tested_count == 0 {
     return layout.notice("No test numbers are stored, so nothing was checked.")
   }
 
-  summary: Html = "<p>{shown.changes.size} of {shown.tested_count.with_noun("test number", "test numbers")} would change.</p>"
-  if shown.changes.is_empty() { return summary }
+  summary: Html = "<p>{shown.list.changes.size} of {shown.list.tested_count.with_noun("test number", "test numbers")} would change.</p>"
+  if shown.list.changes.is_empty() { return summary }
   """
     {summary}
     <p><a href="/proposals/{shown.id}/changes.csv">Download this list as CSV</a></p>
     <table>
       <tr><th>Number</th><th>Label</th><th>Before</th><th>After</th></tr>
-      {shown.changes.map(change_row)}
+      {shown.list.changes.map(change_row)}
     </table>
     """
 }

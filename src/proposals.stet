@@ -79,10 +79,10 @@ fn show(_: SignedIn<Text>, request: Request, id: Str) -> ProposalView {
       title: found.proposal.title,
       status: found.status,
       base: found.proposal.base,
-      test_numbers_version: found.test_numbers_version,
+      test_numbers_version: found.list.test_numbers_version,
       edits: found.proposal.edits,
       rules: found.proposal.rules,
-      changes: found.changes.map(change => ChangeView {
+      changes: found.list.changes.map(change => ChangeView {
         number: change.tested.number,
         label: change.tested.label,
         before: change.before,

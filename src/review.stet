@@ -1,73 +1,53 @@
 // What a reviewer needs to judge a proposal. Its page, its download and its JSON all show this.
 import error
-import ./digits { Number }
-import ./impact { Change, differs }
+import ./impact { ChangeList }
 import ./proposal { Grounds, Proposal, Status }
-import ./routing { route, Rule }
+import ./routing { Rule }
 import ./state { State }
 
+// `is_kept` says that `list` was saved with the decision, and isn't for today's test numbers.
 pub data Review {
   id: Text,
   proposal: Proposal,
   status: Status,
   current_revision: Int,
-  test_numbers_version: Int,
   base_rules: List<Rule>,
-  tested_count: Int,
-  changes: List<Change>,
+  list: ChangeList,
+  is_kept: Bool,
 }
 
-// The list is worked out on each read, so it always covers the test numbers that are stored now.
 pub fn of(state: State, id: Str) -> Review {
   claim succeeds == (state.proposals.row(id) is not none)
 
-  // It's this proposal's, judged against its own base, and says which test numbers it covers.
+  // It's this proposal's, judged against its own base.
   claim if succeeds {
     result.id == id
       and state.proposals.row(id) == some(result.proposal)
       and state.plan_at(result.proposal.base) == some(result.base_rules)
       and result.current_revision == state.revisions.size()
       and result.status == result.proposal.status(state.revisions.size())
-      and result.test_numbers_version == state.test_numbers_version
-      and result.tested_count == state.test_numbers.size()
   }
 
-  // No stored number that would change is left out.
+  // A decided proposal shows the list that was kept, if there is one. Any other shows today's.
   claim if succeeds {
-    every number: Number {
-      if state.test_numbers.row(number) is not none
-          and differs(route(result.base_rules, number), route(result.proposal.rules, number)) {
-        any change in result.changes { change.tested.number == number }
-      }
+    if result.proposal.decision is not none and state.kept_lists.row(id) is some(kept) {
+      result.is_kept and result.list == kept
+    } else {
+      not result.is_kept and state.is_current_list(result.proposal, result.list)
     }
-  }
-
-  // Each line is a stored number that would change, with its own label and routes.
-  claim if succeeds {
-    every change in result.changes {
-      state.test_numbers.row(change.tested.number) == some(change.tested.label)
-        and change.before == route(result.base_rules, change.tested.number)
-        and change.after == route(result.proposal.rules, change.tested.number)
-        and differs(change.before, change.after)
-    }
-  }
-
-  claim if succeeds {
-    impact.is_in_order(result.changes.map(change => change.tested))
   }
 
   proposal = error.found(state.proposals.get(id))
   base_rules = state.rules_at(proposal.base) else panic("a proposal's base is a revision")
-  changes = impact.changes(base_rules, proposal.rules, state.all_test_numbers())
+  kept = if proposal.decision is none { none } else { state.kept_lists.get(id) }
   Review {
     id,
     proposal,
     status: proposal.status(state.current_revision()),
     current_revision: state.current_revision(),
-    test_numbers_version: state.grounds().test_numbers_version,
     base_rules,
-    tested_count: state.test_numbers.size(),
-    changes,
+    is_kept: kept is not none,
+    list: kept else state.current_list(proposal),
   }
 }
 
@@ -78,13 +58,13 @@ pub proof fn what_is_approved_was_read(earlier: State, now: State, id: Str, revi
   claim if of(earlier, id) returns shown and of(now, id) returns actual {
     seen = Grounds {
       revision: shown.proposal.base,
-      test_numbers_version: shown.test_numbers_version,
+      test_numbers_version: shown.list.test_numbers_version,
     }
 
     if actual.proposal.approval_refusal(reviewer, seen, now.grounds()) is none {
       actual.proposal.rules == shown.proposal.rules
         and actual.base_rules == shown.base_rules
-        and every change in actual.changes { shown.changes.has(change) }
+        and every change in actual.list.changes { shown.list.changes.has(change) }
     }
   }
 }

@@ -5,9 +5,9 @@ import server/store
 import ./access { Role }
 import ./digits { Number }
 import ./edits
-import ./impact { Label, TestNumber }
-import ./proposal { Decision, Grounds, Proposal, RevisionNumber }
-import ./routing { Rule }
+import ./impact { ChangeList, differs, Label, TestNumber }
+import ./proposal { Decision, Grounds, Proposal, Refusal, RevisionNumber }
+import ./routing { route, Rule }
 
 pub const max_test_numbers = 10_000
 
@@ -27,6 +27,9 @@ pub type State {
   pub proposals: store.Table<Text, Proposal, store.InMemory, ProposalIndexes> = store.Table(),
   // The id of the proposal that became each revision, from 1 on. Only `approve` adds one.
   pub readonly revisions: store.Table<Int, Text> = store.Table(),
+  // Each decided proposal's list, by its id. Older data has decisions without one. A list can take
+  // megabytes, so it isn't in the proposal's row, which every lookup of a number reads.
+  pub readonly kept_lists: store.Table<Text, ChangeList> = store.Table(),
 }
 
 pub State is store.Tables
@@ -59,6 +62,44 @@ pub fn State.rules_at(self, revision: RevisionNumber) -> List<Rule>? {
   (@proposals.get(id) else panic("a revision's proposal is never removed")).rules
 }
 
+// The proposal's list against its own base, for the test numbers that are stored now.
+pub fn State.current_list(self, proposal: Proposal) -> ChangeList {
+  claim @is_current_list(proposal, result)
+
+  base_rules = @rules_at(proposal.base) else panic("a proposal's base is a revision")
+  ChangeList {
+    test_numbers_version: @test_numbers_version,
+    tested_count: @test_numbers.size(),
+    changes: impact.changes(base_rules, proposal.rules, @all_test_numbers()),
+  }
+}
+
+pub spec fn State.is_current_list(self, proposal: Proposal, list: ChangeList) -> Bool {
+  base = @plan_at(proposal.base) else return false
+
+  // No stored number that would change is left out.
+  is_complete = every number: Number {
+    if @test_numbers.row(number) is not none
+        and differs(route(base, number), route(proposal.rules, number)) {
+      any change in list.changes { change.tested.number == number }
+    }
+  }
+
+  // Each line is a stored number that would change, with its own label and routes.
+  is_true = every change in list.changes {
+    @test_numbers.row(change.tested.number) == some(change.tested.label)
+      and change.before == route(base, change.tested.number)
+      and change.after == route(proposal.rules, change.tested.number)
+      and differs(change.before, change.after)
+  }
+
+  is_complete
+    and is_true
+    and impact.is_in_order(list.changes.map(change => change.tested))
+    and list.test_numbers_version == @test_numbers_version
+    and list.tested_count == @test_numbers.size()
+}
+
 // Makes the proposal the next revision. `seen` is the grounds of the list that the reviewer read.
 pub fn State.approve(edit self, id: Str, seen: Grounds, decision: Decision) {
   proved require decision.verdict is :approved
@@ -77,14 +118,25 @@ pub fn State.approve(edit self, id: Str, seen: Grounds, decision: Decision) {
 
   claim if fails { identical(self, old self) }
 
-  var proposal = error.found(@proposals.get(id))
+  proposal = error.found(@proposals.get(id))
   if proposal.approval_refusal(decision.reviewer, seen, @grounds()) is some(refusal) {
     fail refusal.conflict()
   }
 
-  proposal.decision = decision
-  @proposals.put(id, proposal)
+  @save_decision(id, proposal, decision)
   @revisions.insert(@current_revision() + 1, id)
+}
+
+// Rejecting changes no routing, so it's allowed even if the proposal is out of date.
+pub fn State.reject(edit self, id: Str, decision: Decision) {
+  proposal = error.found(@proposals.get(id))
+  if proposal.decision is not none { fail Refusal.decided.conflict() }
+  @save_decision(id, proposal, decision)
+}
+
+fn State.save_decision(edit self, id: Str, proposal: Proposal, decision: Decision) {
+  @kept_lists.insert(id, @current_list(proposal))
+  @proposals.put(id, Proposal { ..proposal, decision })
 }
 
 fn State.is_evaluated(self, proposal: Proposal) -> Bool {
@@ -104,7 +156,7 @@ pub State is saved_state.Stored {
 
   fn rules(before: State, after: State, edit tx: Tx) {
     // A new table won't compile until it's listed here.
-    State { test_numbers, test_numbers_version, proposals, revisions } = after
+    State { test_numbers, test_numbers_version, proposals, revisions, kept_lists } = after
 
     // `tx.role` is the role that the request began with, which counts only if they still have it.
     still_has_role = tx.members.get(tx.user_id)?.role == some(tx.role)
@@ -173,6 +225,25 @@ pub State is saved_state.Stored {
       proposals.all_old_rows(before.proposals, earlier => earlier.decision is none),
     )
     proved require kept_decisions
+
+    kept_records = tx.keeps_rule(
+      "a decision is saved with its list",
+      proposals.all_changes(before.proposals, (id, _, later) => {
+        later?.decision is none or kept_lists.has(id) and not before.kept_lists.has(id)
+      }),
+    )
+    proved require kept_records
+
+    kept_lists_fixed = tx.keeps_rule(
+      "a list is only kept as its proposal is decided, and never changes",
+      kept_lists.all_changes(before.kept_lists, (id, earlier, later) => {
+        earlier is none
+          and later?.test_numbers_version == some(test_numbers_version)
+          and before.proposals.get(id)?.decision is none
+          and proposals.get(id)?.decision is not none
+      }),
+    )
+    proved require kept_lists_fixed
 
     kept_revisions = tx.keeps_rule(
       "a revision never changes",

@@ -100,6 +100,15 @@ fn decide(
 ) {
   decision = Decision { verdict, reviewer: reviewer else rex_id(), at, comment: "" }
   _ = state.proposals.update("p", proposal => { proposal.decision = decision })
+  state.kept_lists.put("p", empty_list(state))
+}
+
+fn empty_list(state: State) -> ChangeList {
+  ChangeList {
+    test_numbers_version: state.test_numbers_version,
+    tested_count: state.test_numbers.size(),
+    changes: [],
+  }
 }
 
 fn publish(edit state: State, revision: Int) {
@@ -137,6 +146,31 @@ test "decisions and revisions are final" {
   expect not is_allowed(state, :reviewer, after => decide(edit after, :rejected))
   expect not is_allowed(state, :reviewer, after => after.proposals.remove("p"))
   expect not is_allowed(state, :reviewer, after => after.revisions.remove(1))
+}
+
+test "a decision and its list go together, for the test numbers of that moment" {
+  state = with_proposal(proposal_by("ada"))
+  step = each("none", "drop the list", "drop the decision", "add a number", "age the list")
+  expect is_allowed(state, :reviewer, after => {
+    if each(false, true) { publish(edit after, 1) } else { decide(edit after, :rejected) }
+    if step == "drop the list" { after.kept_lists.remove("p") }
+    if step == "drop the decision" { after.proposals.put("p", proposal_by("ada")) }
+    if step == "add a number" { after.test_numbers.put("911", "") }
+    if step == "age the list" {
+      _ = after.kept_lists.update("p", list => { list.test_numbers_version = -1 })
+    }
+  }) == (step == "none")
+}
+
+test "a kept list never changes, and an older decision isn't given one" {
+  var state = with_proposal(proposal_by("ada"))
+  decide(edit state, :rejected)
+  other = ChangeList { ..empty_list(state), tested_count: 7 }
+  expect not is_allowed(state, :reviewer, after => after.kept_lists.put("p", other))
+  expect not is_allowed(state, :reviewer, after => after.kept_lists.remove("p"))
+
+  state.kept_lists.remove("p")
+  expect not is_allowed(state, :reviewer, after => after.kept_lists.put("p", empty_list(state)))
 }
 
 test "an open proposal isn't rewritten or removed" {
