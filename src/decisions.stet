@@ -6,6 +6,7 @@ import server/saved_state { Tx }
 import server/verbs { Verbs }
 import ./access
 import ./edits
+import ./impact { KnownRoutes }
 import ./notices
 import ./proposal { Comment, Decision, Grounds, Refusal, Verdict }
 import ./state { database, State }
@@ -21,16 +22,17 @@ data Approval is http.Form { base: Int, test_numbers_version: Int, comment: Text
 
 fn approve(caller: SignedIn<Text>, request: Request, id: Str, form: Approval) -> Response {
   // What's checked is what the reviewer sent, and never the desk's own grounds.
-  claim before State.approve(_, approved, grounds, _) {
+  claim before State.approve(_, approved, grounds, _, _) {
     approved == id
       and grounds.revision == form.base
       and grounds.test_numbers_version == form.test_numbers_version
   }
 
   seen = Grounds { revision: form.base, test_numbers_version: form.test_numbers_version }
+  known = route_ahead(request, id)
   database.write(request, caller, (state, tx) => {
     access.permit(tx, :decide)
-    state.approve(id, seen, decision(tx, :approved, form.comment))
+    state.approve(id, seen, decision(tx, :approved, form.comment), known)
     http.redirect("/proposals/{id}")
   })
 }
@@ -38,10 +40,22 @@ fn approve(caller: SignedIn<Text>, request: Request, id: Str, form: Approval) ->
 data Rejection is http.Form { comment: Text = "" }
 
 fn reject(caller: SignedIn<Text>, request: Request, id: Str, form: Rejection) -> Response {
+  known = route_ahead(request, id)
   database.write(request, caller, (state, tx) => {
     access.permit(tx, :decide)
-    state.reject(id, decision(tx, :rejected, form.comment))
+    state.reject(id, decision(tx, :rejected, form.comment), known)
     http.redirect("/proposals/{id}")
+  })
+}
+
+// The largest list takes about a second, which is all the time that a change is given, and other
+// writers would wait for it. So the routing is done first, and the change does only what's new
+// since.
+fn route_ahead(request: Request, id: Str) -> KnownRoutes {
+  database.read(request, state => {
+    proposal = state.proposals.get(id) else return KnownRoutes.empty()
+    base_rules = state.rules_at(proposal.base) else panic("a proposal's base is a revision")
+    KnownRoutes.of(base_rules, proposal.rules, state.test_numbers.all().keys())
   })
 }
 

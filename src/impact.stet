@@ -13,8 +13,34 @@ pub data Change { tested: TestNumber, before: Route?, after: Route? }
 // A proposal's list, and which test numbers it covers. `tested_count` includes the unchanged ones.
 pub data ChangeList { test_numbers_version: Int, tested_count: Int, changes: List<Change> }
 
-// Keeps the order of `numbers`.
-pub fn changes(base: [Rule], proposed: [Rule], numbers: [TestNumber]) -> List<Change> {
+// Where two plans send some numbers, worked out ahead of time.
+pub type KnownRoutes {
+  base: List<Rule>,
+  proposed: List<Rule>,
+  routes: Map<Number, (Route?, Route?)>,
+}
+  claim every number, known in @routes {
+    known.0 == route(@base, number) and known.1 == route(@proposed, number)
+  }
+
+pub fn KnownRoutes.empty() -> KnownRoutes { KnownRoutes { base: [], proposed: [], routes: Map() } }
+
+pub fn KnownRoutes.of(base: [Rule], proposed: [Rule], numbers: [Number]) -> KnownRoutes {
+  var routes = Map<Number, (Route?, Route?)>()
+  for number in numbers {
+    routes[number] = (route(base, number), route(proposed, number))
+  }
+
+  KnownRoutes { base, proposed, routes }
+}
+
+// Keeps the order of `numbers`. `known` only saves time, and may be for other plans or numbers.
+pub fn changes(
+  base: [Rule],
+  proposed: [Rule],
+  numbers: [TestNumber],
+  known: KnownRoutes = KnownRoutes.empty(),
+) -> List<Change> {
   claim result.map(change => change.tested) == numbers.filter(tested => {
     differs(route(base, tested.number), route(proposed, tested.number))
   })
@@ -26,9 +52,15 @@ pub fn changes(base: [Rule], proposed: [Rule], numbers: [TestNumber]) -> List<Ch
 
   claim if is_in_order(numbers) { is_in_order(result.map(change => change.tested)) }
 
+  is_for_these_plans = known.base == base and known.proposed == proposed
   var found = List<Change>()
   for tested in numbers {
-    (before, after) = (route(base, tested.number), route(proposed, tested.number))
+    (before, after) = if is_for_these_plans and known.routes.get(tested.number) is some(routes) {
+      routes
+    } else {
+      (route(base, tested.number), route(proposed, tested.number))
+    }
+
     if not is_same_call(before, after) { found.push(Change { tested, before, after }) }
   }
 

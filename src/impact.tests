@@ -78,3 +78,16 @@ test "the list is the same as a plain model's" (base: List<ModelRule>, proposed:
     model_outcome(base, tested.number) != model_outcome(proposed, tested.number)
   })
 }
+
+test "routes that were worked out ahead never alter the list" (
+  base: List<ModelRule>,
+  proposed: List<ModelRule>,
+  other: List<ModelRule>,
+) {
+  [before, after, stale] = [base, proposed, other].map(rules => rules.map(rule => rule.real()))
+    else panic("there are three")
+  numbers = List.filled_by(20, n => TestNumber { number: "{n}" })
+  earlier = List.filled_by<Number>(20, n => "{n + 5}")
+  known = KnownRoutes.of(each(before, stale), each(after, stale), earlier)
+  expect changes(before, after, numbers, known) == changes(before, after, numbers)
+}

@@ -1,5 +1,9 @@
+import tasks
 import server/scenarios { kill, start, TestClient }
-import ./scenes { approve_as_read, changed_numbers, join, submit, with_server }
+import ./scenes {
+  first_edits, open_desk, request_reevaluation, seen_by, approve_as_read, changed_numbers, join,
+  submit, with_server,
+}
 
 with scenarios
 
@@ -71,5 +75,44 @@ test "a decided proposal keeps its list, and an open one follows today's test nu
     expect changed_numbers(rex, open) == ["311", "411", "511", "611"]
     expect not page_of(rex, open).contains(as_it_stood)
     expect not page_of(rex, open).contains("wasn't kept")
+  })
+}
+
+test "a decision that races with other changes keeps the list of the moment that it's saved" {
+  set_time_limit(5m)
+  with_server(() => {
+    (ada, rex) = open_desk()
+    id = submit(ada, 0, add_services)
+    verb = each("approve", "reject")
+
+    // A rejection's proposal is out of date, and is re-evaluated meanwhile.
+    if verb == "reject" { _ = approve_as_read(rex, submit(ada, 0, first_edits)) }
+    form = seen_by(rex, id)
+    statuses = simulate(only: [], () => {
+      tasks.map_index(3, i => match i {
+        0 => rex.post("/proposals/{id}/{verb}", form, :form).status()
+        1 => ada.post("/api/test-numbers", `{"numbers":[{"number":"01"},{"number":"411"}]}`)
+          .status()
+        else => request_reevaluation(ada, id).status()
+      })
+    })
+
+    shown = rex.get("/api/proposals/{id}")
+    version = shown.int_at("test_numbers_version")
+    expect statuses[..2] == [if verb == "approve" and version == 2 { 409 } else { 303 }, 204]
+    expect page_of(rex, id).contains(as_it_stood) == (statuses[0] == 303)
+
+    // On revision 1, earlier rules take every number that `services` matches.
+    expected: List<Text> = if shown.int_at("base") == 1 {
+      []
+    } else if version == 2 {
+      ["411", "911"]
+    } else {
+      ["911"]
+    }
+
+    expect changed_numbers(rex, id) == expected
+    expect page_of(rex, id)
+      .contains("{expected.size} of {if version == 2 { 6 } else { 4 }} test numbers")
   })
 }

@@ -5,7 +5,7 @@ import server/store
 import ./access { Role }
 import ./digits { Number }
 import ./edits
-import ./impact { ChangeList, differs, Label, TestNumber }
+import ./impact { ChangeList, differs, KnownRoutes, Label, TestNumber }
 import ./proposal { Decision, Grounds, Proposal, Refusal, RevisionNumber }
 import ./routing { route, Rule }
 
@@ -63,14 +63,18 @@ pub fn State.rules_at(self, revision: RevisionNumber) -> List<Rule>? {
 }
 
 // The proposal's list against its own base, for the test numbers that are stored now.
-pub fn State.current_list(self, proposal: Proposal) -> ChangeList {
+pub fn State.current_list(
+  self,
+  proposal: Proposal,
+  known: KnownRoutes = KnownRoutes.empty(),
+) -> ChangeList {
   claim @is_current_list(proposal, result)
 
   base_rules = @rules_at(proposal.base) else panic("a proposal's base is a revision")
   ChangeList {
     test_numbers_version: @test_numbers_version,
     tested_count: @test_numbers.size(),
-    changes: impact.changes(base_rules, proposal.rules, @all_test_numbers()),
+    changes: impact.changes(base_rules, proposal.rules, @all_test_numbers(), known),
   }
 }
 
@@ -101,7 +105,7 @@ pub spec fn State.is_current_list(self, proposal: Proposal, list: ChangeList) ->
 }
 
 // Makes the proposal the next revision. `seen` is the grounds of the list that the reviewer read.
-pub fn State.approve(edit self, id: Str, seen: Grounds, decision: Decision) {
+pub fn State.approve(edit self, id: Str, seen: Grounds, decision: Decision, known: KnownRoutes) {
   proved require decision.verdict is :approved
   claim succeeds
     == ((old @proposals).row(id) is some(open)
@@ -123,19 +127,25 @@ pub fn State.approve(edit self, id: Str, seen: Grounds, decision: Decision) {
     fail refusal.conflict()
   }
 
-  @save_decision(id, proposal, decision)
+  @save_decision(id, proposal, decision, known)
   @revisions.insert(@current_revision() + 1, id)
 }
 
 // Rejecting changes no routing, so it's allowed even if the proposal is out of date.
-pub fn State.reject(edit self, id: Str, decision: Decision) {
+pub fn State.reject(edit self, id: Str, decision: Decision, known: KnownRoutes) {
   proposal = error.found(@proposals.get(id))
   if proposal.decision is not none { fail Refusal.decided.conflict() }
-  @save_decision(id, proposal, decision)
+  @save_decision(id, proposal, decision, known)
 }
 
-fn State.save_decision(edit self, id: Str, proposal: Proposal, decision: Decision) {
-  @kept_lists.insert(id, @current_list(proposal))
+fn State.save_decision(
+  edit self,
+  id: Str,
+  proposal: Proposal,
+  decision: Decision,
+  known: KnownRoutes,
+) {
+  @kept_lists.insert(id, @current_list(proposal, known))
   @proposals.put(id, Proposal { ..proposal, decision })
 }
 

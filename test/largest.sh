@@ -76,6 +76,7 @@ approve "$id" 0
 propose 1 second
 second=$id
 propose 1 third
+third=$id
 eventually mail_to rex "/proposals/$id"
 approve "$second" 1
 call ada "/proposals/$id/reevaluate" -X POST
@@ -89,12 +90,35 @@ call rex "/api/proposals/$id"
 expect_count 10000 '"after"'
 approve "$id" 2
 
-# The approval is really on the disk.
+# A rejection goes through while the test numbers are changing, and keeps those of one moment.
+propose 2 fourth
+rejected=$id
+cp rex.jar busy.jar
+for i in $(seq 20); do
+  curl -sSf -b busy.jar -X DELETE "$URL/api/test-numbers/$(printf %031d0 "$i")"
+  sleep 0.05
+done &
+remover=$!
+call rex "/proposals/$rejected/reject" -d comment=
+wait $remover
+
+# The decisions and their lists are really on the disk.
 kill -9 $server
 wait $server 2>/dev/null || true
 start
 call rex /api/plan
 expect_count 1000 '"third"'
+call rex "/?shelf=decided"
+call rex "/proposals/$third"
+expect_count 10000 'trunk third as'
+expect_count 1 '10000 of 10,000 test numbers'
+call rex "/proposals/$third/changes.csv"
+expect_count 10000 'trunk second.*trunk third'
+call rex "/api/proposals/$third"
+expect_count 10000 '"after"'
+call rex "/api/proposals/$rejected"
+version=$(grep -o '"test_numbers_version":[0-9]*' reply | cut -d: -f2)
+expect_count $((10001 - version)) '"after"'
 
 kill $server
 wait $server
