@@ -6,8 +6,8 @@ None.
 ## Rules that must always hold
 1. A number goes where the first rule that matches it says, and is unrouted if none does. A pattern
    matches only a number of its own length, each of whose digits is in the pattern's set.
-2. A proposal's list has every test number whose destination or rewritten digits would change, and
-   no other.
+2. An open proposal's list has every stored test number whose destination or rewritten digits would
+   change, and no other.
 3. The dial plan changes only when a reviewer approves somebody else's proposal, and the next
    revision is then just what was proposed: the last revision, with that proposal's edits.
 4. A proposal isn't approved while its base is out of date, or from a page that's out of date.

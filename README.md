@@ -108,7 +108,7 @@ Proved about patterns, plans and lists:
 - Edits are made in order, each does what "Rules and edits" says, and they're refused just when one
   doesn't apply. Rules that no edit names stay as they were, and in the same order. Names stay
   unique, and a plan within 1,000 rules. Which edit and reason a refusal gives is only tested.
-- A proposal's list has exactly the stored test numbers whose destination or rewritten digits differ
+- An open proposal's list has exactly the stored test numbers whose destination or rewritten digits differ
   between its base and its proposed rules. Each comes once, in order, with its label and its routes
   before and after. Writing that list as a page, CSV or JSON is only tested.
 
@@ -124,11 +124,16 @@ Proved for every route, including any that's added later, and also checked at ev
 - Only an administrator or a reviewer can add a test number, and only a reviewer can remove one.
   `test_numbers_version` goes up whenever they change, and never goes down.
 - In each of these, a person needs their role both as their request begins and as it's saved.
+- A decision is saved together with its list. No list is kept at any other time, and a kept list is
+  never changed or removed. That it has exactly the test numbers, stored at that moment, that the
+  proposal would change from its own base, with their labels, routes, count and version, is proved
+  but isn't checked again at each write.
 
 Proved of any desk that began empty, however many changes it has had:
 - Each revision is the one before it, with one approved proposal's edits.
 - If an approval has the `base` and `test_numbers_version` of a list, and passes, then that list had
-  every change that it makes to a stored test number.
+  just the changes that it makes to the stored test numbers.
+- A decided proposal's list is the one that was kept, whatever has happened since.
 
 Proved of today's routes and mail:
 - A reviewer's approval passes its check just when the proposal is open, is somebody else's and has

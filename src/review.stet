@@ -52,7 +52,7 @@ pub fn of(state: State, id: Str) -> Review {
 }
 
 // A reviewer never approves a change that they weren't shown. Whatever has happened since they read
-// a list, if an approval with its grounds passes, then the list had all that the approval changes.
+// a list, if an approval with its grounds passes, then the list had just what the approval changes.
 pub proof fn what_is_approved_was_read(earlier: State, now: State, id: Str, reviewer: Str) {
   require now.follows(earlier)
   claim if of(earlier, id) returns shown and of(now, id) returns actual {
@@ -64,7 +64,17 @@ pub proof fn what_is_approved_was_read(earlier: State, now: State, id: Str, revi
     if actual.proposal.approval_refusal(reviewer, seen, now.grounds()) is none {
       actual.proposal.rules == shown.proposal.rules
         and actual.base_rules == shown.base_rules
-        and every change in actual.list.changes { shown.list.changes.has(change) }
+        and (every change in actual.list.changes { shown.list.changes.has(change) })
+        and every change in shown.list.changes { actual.list.changes.has(change) }
     }
+  }
+}
+
+// A proposal shows its kept list for good, and one that was decided without it never gains one.
+pub proof fn a_decided_list_stays(earlier: State, now: State, id: Str) {
+  require now.follows(earlier)
+  claim if of(earlier, id) returns first and of(now, id) returns later {
+    (if first.proposal.decision is not none { later.is_kept == first.is_kept })
+      and if first.is_kept { later.list == first.list }
   }
 }

@@ -317,6 +317,13 @@ pub State is saved_state.Stored {
     if not tx.skips_proof {
       proved require if before.is_valid() { after.is_valid() }
       proved require if before.is_valid() { after.follows(before) }
+
+      // A newly kept list is right. This would take too long to check at every write as well.
+      proved require every id: Text {
+        if before.kept_lists.row(id) is none and kept_lists.row(id) is some(list) {
+          proposals.row(id) is some(decided) and before.is_current_list(decided, list)
+        }
+      }
     }
   }
 }
@@ -371,7 +378,7 @@ pub proof fn revisions_build_on_each_other(state: State, number: Int) {
 }
 
 // How a desk compares with itself at any earlier time. Its grounds only move forward, and as long
-// as they stand still, so does what they stand for.
+// as they stand still, so does what they stand for. A decision stays, with its list.
 pub spec fn State.follows(self, earlier: State) -> Bool {
   @test_numbers_version >= earlier.test_numbers_version
     and (if @test_numbers_version == earlier.test_numbers_version {
@@ -386,7 +393,10 @@ pub spec fn State.follows(self, earlier: State) -> Bool {
       if earlier.proposals.row(id) is some(first) {
         @proposals.row(id) is some(later)
           and later.base >= first.base
-          and if later.base == first.base { later.rules == first.rules }
+          and (if later.base == first.base { later.rules == first.rules })
+          and if first.decision is not none {
+            later.decision is not none and @kept_lists.row(id) == earlier.kept_lists.row(id)
+          }
       }
     }
 }
