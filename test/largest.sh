@@ -2,33 +2,7 @@
 # Runs the built server at its limits: 1,000 rules, 2,000 edits and 10,000 test numbers. Every rule
 # but the last fails only at a number's 32nd digit, which is the slowest that routing can be.
 set -e
-
-export OWNER_EMAIL=owner@example.com OWNER_PASSWORD='a long password'
-export PUBLIC_URL="$URL" MAIL_FROM=desk@example.com SMTP=log
-
-# Tries a command for up to 30 seconds.
-eventually() {
-  for _ in $(seq 300); do
-    if "$@"; then return; fi
-    sleep 0.1
-  done
-  echo "gave up on: $*" >&2
-  return 1
-}
-
-start() {
-  "$PROGRAM" >/dev/null 2>>log &
-  server=$!
-  eventually curl -sf -o /dev/null "$URL/healthz"
-}
-
-# Takes a person, a path and curl's options, and leaves the response in the file `reply`.
-call() {
-  person=$1 path=$2
-  shift 2
-  curl -sS --fail-with-body -b "$person.jar" -c "$person.jar" -o reply \
-    -w "%{http_code} %{time_total}s %{size_download} bytes $path\n" "$URL$path" "$@"
-}
+. "$(dirname "$0")/support/desk.sh"
 
 mail_to() { grep -A5 "to \"$1@example.com\"" log | grep -o "$2" >mailed; }
 
@@ -55,9 +29,7 @@ propose() {
 }
 
 approve() { call rex "/proposals/$1/approve" -d "base=$2&test_numbers_version=1"; }
-expect_count() { [ "$(grep -o "$2" reply | wc -l)" -eq "$1" ] || { echo "expected $1 of $2" >&2; false; }; }
 
-trap 'kill -9 $server 2>/dev/null || true' EXIT
 start
 call owner /login -d "email=$OWNER_EMAIL&password=$OWNER_PASSWORD"
 join ada administrator
@@ -103,9 +75,7 @@ call rex "/proposals/$rejected/reject" -d comment=
 wait $remover
 
 # The decisions and their lists are really on the disk.
-kill -9 $server
-wait $server 2>/dev/null || true
-start
+crash_and_start
 call rex /api/plan
 expect_count 1000 '"third"'
 call rex "/?shelf=decided"

@@ -1,0 +1,58 @@
+#!/bin/sh
+# Runs the built server on data that commit 2388321 wrote, before handovers and kept lists. It has
+# two active owners, owner@ and olga@, Ada the administrator and Rex the reviewer. Its test numbers
+# are 100, 411 and 911, and revision 1 is a proposal whose list had the last two.
+set -e
+. "$(dirname "$0")/support/desk.sh"
+tar -xzf "$(dirname "$0")/support/older_data.tar.gz"
+
+log_in() { call "$1" /login -d "email=$1@example.com&password=a long password"; }
+
+# With no owner named, both keep their access.
+OWNER_EMAIL=
+start
+log_in owner
+log_in olga
+
+OWNER_EMAIL=olga@example.com
+crash_and_start
+call owner /api/people 2>/dev/null | grep '^401 '
+log_in owner 2>/dev/null | grep '^403 '
+call olga /api/people
+expect_count 1 '"owner@example.com","role":"owner","is_active":false'
+expect_count 3 '"is_active":true'
+
+# The older decision follows today's test numbers, and says so.
+log_in ada
+log_in rex
+call rex /api/plan
+older=$(grep -o '"proposal":"[0-9a-f]*' reply | cut -d'"' -f4)
+call rex "/proposals/$older"
+expect_count 1 '2 of 3 test numbers'
+call rex /api/test-numbers/911 -X DELETE
+call rex "/proposals/$older"
+expect_count 1 '1 of 2 test numbers'
+expect_count 1 '<th scope="row"><code>411<'
+expect_count 1 "The list at the time of the decision wasn't kept. This one uses today's test numbers."
+expect_count 0 'as it stood'
+
+# A new decision keeps its list, which here is all 10,000 test numbers.
+printf '{"numbers":[%s]}' "$(seq -f '{"number":"%.0f"}' -s, 10001 19998)" >body
+call ada /api/test-numbers --json @body
+call ada /api/proposals --json '{"title": "Everything", "base": 1, "edits": [
+  {"op": "insert", "rule": {"name": "long", "pattern": "XXXXX", "destination": {"trunk": "all"}}},
+  {"op": "change", "name": "services", "pattern": "XXX", "destination": {"trunk": "all"}}]}'
+id=$(cut -d'"' -f4 reply)
+call rex "/proposals/$id/approve" -d 'base=1&test_numbers_version=3'
+call rex /api/test-numbers/411 -X DELETE
+for _ in before after; do
+  call rex "/proposals/$id"
+  expect_count 10000 'trunk all as'
+  expect_count 1 'This is the list as it stood when the proposal was decided.'
+  call rex "/proposals/$older"
+  expect_count 1 '0 of 9,999 test numbers'
+  crash_and_start
+done
+
+kill $server
+wait $server
