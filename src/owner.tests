@@ -4,7 +4,7 @@ import server/members
 import server/saved_state
 import server/scenarios {
   TestClient, anonymous, as_user, checkpoint, consistently, program_is_running, send_sigterm,
-  set_peer, start, wait,
+  set_disk_fault, set_peer, start, wait,
 }
 import ./access { Role }
 import ./main
@@ -143,6 +143,15 @@ test "whatever fails, a desk that was started for a new owner never serves the o
 
     start(["OWNER_EMAIL="])
     expect people_seen_by(log_in("olga")) == ["owner owner out", "olga owner active"]
+  })
+}
+
+test "the desk still starts on a full disk if its owner is the same" {
+  with_server(() => {
+    first = log_in("owner")
+    set_disk_fault(:full)
+    start([])
+    expect people_seen_by(first) == ["owner owner active"]
   })
 }
 
