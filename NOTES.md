@@ -32,6 +32,8 @@ None.
 - A number isn't listed if a different rule would send it to the same place with the same digits.
 - A rejection keeps the list against the proposal's own base, even if that's out of date. Its test
   numbers are those stored as it's saved, which may not be the ones that the reviewer read.
+- With the largest plan and list, a decision takes about a second. If the proposal is re-evaluated or
+  thousands of numbers are added in that second, a rejection may get 422, and has to be sent again.
 - A proposal that was decided before lists were kept still follows today's test numbers. Its page says
   so, but its CSV and its JSON don't.
 - A list is in the order of its numbers as text, so 011 comes before 1.

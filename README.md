@@ -98,6 +98,11 @@ A plan can have 1,000 rules, a proposal 2,000 edits, and the desk 10,000 test nu
 pattern can have 32 digits, and a request's body 2 MB. Every proposal stays in memory, and takes about
 0.3 MB if its plan has 1,000 ordinary rules.
 
+So does every decided proposal's list. The largest has 10,000 changed numbers with the longest labels,
+names and digits, and takes about 10 MB of memory and 9 MB in the data folder. With 512 MB, about 25
+of those fill the desk. A decision whose list doesn't fit is refused, and the proposal stays open.
+Once a list has been kept, a build from before kept lists refuses to open the data.
+
 ## What's proved, and what's tested
 
 Proved about patterns, plans and lists:
@@ -146,9 +151,9 @@ Proved of today's routes and mail:
 - Every route needs a sign-in, apart from `/login`, `/forgot`, `/password` and `/healthz`. The routes
   under `/api/people` are for the server's staff, and never give anyone the owner's role. That only
   the owner counts as staff is only tested.
-- The desk serves no request until it has dealt with `OWNER_EMAIL`, and no route gets the unlimited
-  permission that a handover uses. Given the list of people and the named owner, a handover shuts
-  out every other owner, and nobody else. Finding or adding the named owner is only tested.
+- The desk serves no request until it has dealt with `OWNER_EMAIL`, and only that step uses the
+  library's unlimited permission over accounts. Given the list of people and the named owner, it
+  shuts out every other owner, and nobody else. Finding or adding the named owner is only tested.
 
 The proofs about routes rely on the server library's store, sign-in and job queue. They don't show
 that a valid request succeeds, or saves just what was sent, so that's tested. The limit of 10,000
@@ -158,13 +163,14 @@ Only tested:
 - The whole desk against a plain model, over generated histories of proposals, decisions, test
   numbers and crashes. It compares the current plan, and each list in its page, its CSV and its JSON.
 - Reading an older revision, looking up a number in one, and the front page.
-- Mail across outages and crashes, an approval across crashes, and several decisions at once.
+- Mail across outages and crashes, an approval across crashes, several decisions at once, and a
+  decision while the test numbers or the base are changing.
 - Handing the desk over, against a plain model, over generated histories of restarts.
 - Signing in, invitations, shutting someone out, and each route's reply to the wrong role.
 - That the pages' forms take the addresses and comments that the desk does, and that a page explains
   a refusal in words. The tests imitate a browser, and no real one has been tried.
 - That no reply to a stranger, or to someone who is shut out, depends on the plan, the proposals or
   the test numbers.
-- The largest sizes, in test/largest.sh.
+- The largest sizes, in test/largest.sh, and data from an older build, in test/older_data.sh.
 
 `SMTP_LOGIN` has been tried by hand against a small local relay with STARTTLS, but not a hosted one.
