@@ -18,6 +18,12 @@ None.
 8. Once the desk has started with `OWNER_EMAIL` set, no other owner can see or change anything.
 9. A decision is never saved without its list, which has just the test numbers, stored at that
    moment, that the proposal would change. That list never changes.
+10. Unless the desk says that it gave up, every number that a proposal would change is counted in
+    exactly one of its ranges, and no other number is. The desk never shows a partial answer.
+11. A rule is called unreachable just when no number at all would go by it.
+12. A preview changes nothing, and mails nobody.
+13. Whether the desk gives up depends only on the two plans. Giving up never stops a proposal, a
+    decision, a mail or the list.
 
 ## Other rules
 - One reviewer is enough to approve. Administrators don't review, and reviewers don't propose.
@@ -30,6 +36,12 @@ None.
   1,000 proposals of 1,000 rules fill the desk, which refuses new ones until it's given more memory.
 - A proposal may be made against any revision. If that isn't the current one, it starts out of date.
 - A number isn't listed if a different rule would send it to the same place with the same digits.
+- Ranges and unreachable rules aren't saved. They're worked out at each reading, from the proposal's
+  own base, so a decided proposal has them however old it is. A range's `tested` counts the numbers
+  of the list that the page shows, kept or not.
+- The page has the ranges above the form for deciding. The line that says who has decided stays at
+  the top. If the desk gave up, the page doesn't link to the ranges' CSV.
+- A preview takes no `title`, and refuses one as it does any unknown field.
 - A rejection keeps the list against the proposal's own base, even if that's out of date. Its test
   numbers are those stored as it's saved, which may not be the ones that the reviewer read.
 - With the largest plan and list, a decision takes about a second. If the proposal is re-evaluated or
@@ -60,8 +72,9 @@ None.
 - A former owner's sessions and password links stay ended, even if they're named again. No route can
   change their standing. An invitation that they sent can still be accepted.
 - The owner is trusted, since they could invite two addresses of their own.
-- In the CSV, a ' goes before what a spreadsheet would run, or alter as a number, such as =1+1 or
-  011. A label such as Mar 3 may still be taken for a date. The JSON has the exact values.
+- In either CSV, a ' goes before what a spreadsheet would run, or alter as a number, such as =1+1,
+  011 or a count of 12 digits. A label such as Mar 3 may still be taken for a date. `is_whole` is a
+  plain true or false. The JSON has the exact values.
 - `X` and `N` have to be capitals, and a pattern's text can have 400 characters. Numbers have only
   digits, so `+`, `*` and `#` are refused.
 - A rule's or a trunk's name is 1 to 64 letters, digits, hyphens, underscores or dots, and its case
