@@ -5,10 +5,10 @@ import ./digits { max_digits, Number }
 const max_text_size = 400
 
 // Whether each of the digits 0 to 9 is allowed at one position.
-type DigitSet = [Bool; 10]
+pub type DigitSet = [Bool; 10]
 
 // `written` is kept so that a pattern is shown and saved just as its author wrote it.
-pub type Pattern { written: Text, sets: List<DigitSet> }
+pub type Pattern { written: Text, pub readonly sets: List<DigitSet> }
 
 pub Pattern is Equal
 

@@ -1,4 +1,6 @@
 // Short ways for tests to write rules.
+import ./blocks { Block }
+import ./digits { Number }
 import ./pattern { Pattern }
 import ./routing { Name, Rule }
 
@@ -6,4 +8,35 @@ pub fn pattern_of(text: Str) -> Pattern { pattern.parse(text) else panic("not a 
 
 pub fn trunk_rule(name: Name, text: Str, trunk: Name) -> Rule {
   Rule { name, pattern: pattern_of(text), destination: :trunk(trunk) }
+}
+
+pub fn block_of(text: Str) -> Block { Block.of(pattern_of(text)) }
+
+// Generated patterns are made of these. There are few, so that patterns often overlap, and several
+// often cover another between them.
+pub table Symbol | written: Str {
+  any_digit      | "X"
+  two_up         | "N"
+  zero           | "0"
+  one            | "1"
+  nine           | "9"
+  low            | "[0-4]"
+  high           | "[5-9]"
+  odd            | "[13579]"
+}
+
+pub data ShortPattern { first: Symbol, second: Symbol?, third: Symbol? }
+
+pub fn ShortPattern.pattern(self) -> Pattern {
+  pattern_of("{@first.written}{@second?.written else ""}{@third?.written else ""}")
+}
+
+// Every number of up to so many digits, in their order as text.
+pub fn numbers_up_to(digits: Int) -> List<Number> {
+  var numbers = List<Number>()
+  for length in 1..=digits {
+    for value in 0..Int(10).pow(length) { numbers.push(value.zero_pad(length)) }
+  }
+
+  numbers.sorted()
 }

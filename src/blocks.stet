@@ -1,0 +1,103 @@
+// The numbers that a pattern matches, in a form that's quick to compare with another pattern's.
+import ./digits { max_digits }
+import ./pattern { Pattern }
+
+// Bit d is set if the digit d is allowed.
+pub type Mask = u16
+
+pub type Digit = Int where 0 <= it <= 9
+pub type Length = Int where 1 <= it <= max_digits
+pub type Place = Int where 0 <= it <= max_digits
+
+const any_digit: Mask = 0b11_1111_1111
+const two_to_nine: Mask = 0b11_1111_1100
+
+pub fn allows(mask: Mask, digit: Digit) -> Bool { ((mask >> digit) & 1) == 1 }
+
+pub fn only(digit: Digit) -> Mask { 1 << digit }
+
+// The numbers of one length whose digits are each allowed at their place. It's never empty. Places
+// past its length allow any digit, so that loops over all 32 can be vectorized.
+pub type Block { pub readonly length: Length, pub readonly masks: [Mask; max_digits] }
+
+pub fn Block.everything(length: Length) -> Block {
+  Block { length, masks: [any_digit; max_digits] }
+}
+
+pub fn Block.of(pattern: Pattern) -> Block {
+  var masks = [any_digit; max_digits]
+  for place, set in pattern.sets {
+    var mask: Mask = 0
+    for digit in 0..10 {
+      if set[digit] { mask |= only(digit) }
+    }
+
+    masks[place] = mask
+  }
+
+  Block { length: pattern.length(), masks }
+}
+
+// Whether any number is in both.
+pub fn Block.overlaps(self, other: Block) -> Bool {
+  if @length != other.length { return false }
+  var clashes: u16 = 0
+  for place in 0..max_digits {
+    clashes |= if (@masks[place] & other.masks[place]) == 0 { 1 } else { 0 }
+  }
+
+  clashes == 0
+}
+
+// Whether it has every number of `other`.
+pub fn Block.covers(self, other: Block) -> Bool {
+  if @length != other.length { return false }
+  var missing: Mask = 0
+  for place in 0..max_digits { missing |= other.masks[place] & ~@masks[place] }
+  missing == 0
+}
+
+// The numbers that are in both, or none if there aren't any.
+pub fn Block.shared_with(self, other: Block) -> Block? {
+  if not @overlaps(other) { return none }
+  var masks = @masks
+  for place in 0..max_digits { masks[place] &= other.masks[place] }
+  Block { length: @length, masks }
+}
+
+// How many numbers these places' masks allow between them.
+pub fn count(masks: [Mask]) -> i128 {
+  var product: i128 = 1
+  for mask in masks { product *= mask.count_ones() }
+  product
+}
+
+// The pattern that has these places, with each written in its shortest form.
+pub fn written(masks: [Mask]) -> Text {
+  var text = ""
+  for mask in masks {
+    if mask == any_digit {
+      text.add("X")
+    } else if mask == two_to_nine {
+      text.add("N")
+    } else if mask.is_power_of_two() {
+      text.add_int(mask.trailing_zeros())
+    } else {
+      text.add("[{runs(mask)}]")
+    }
+  }
+
+  text
+}
+
+// As in 235-8.
+fn runs(mask: Mask) -> Text {
+  var text = ""
+  for digit in 0..10 {
+    if not allows(mask, digit) { continue }
+    is_inside_run = 0 < digit < 9 and allows(mask, digit - 1) and allows(mask, digit + 1)
+    if not is_inside_run { text.add_int(digit) } else if not text.ends_with("-") { text.add("-") }
+  }
+
+  text
+}
