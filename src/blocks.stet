@@ -1,6 +1,7 @@
 // The numbers that a pattern matches, in a form that's quick to compare with another pattern's.
 import ./digits { max_digits }
 import ./pattern { Pattern }
+import ./routing { Rule }
 
 // Bit d is set if the digit d is allowed.
 pub type Mask = u16
@@ -37,6 +38,8 @@ pub fn Block.of(pattern: Pattern) -> Block {
 
   Block { length: pattern.length(), masks }
 }
+
+pub fn of_rules(rules: [Rule]) -> List<Block> { rules.map(rule => Block.of(rule.pattern)) }
 
 // Whether any number is in both.
 pub fn Block.overlaps(self, other: Block) -> Bool {

@@ -31,6 +31,31 @@ pub fn ShortPattern.pattern(self) -> Pattern {
   pattern_of("{@first.written}{@second?.written else ""}{@third?.written else ""}")
 }
 
+// These make different rules send some numbers with the same digits, and some with others.
+pub table Prepended | digits: Str {
+  nothing | ""
+  one | "1"
+  nine | "9"
+  nine_one | "91"
+}
+
+pub type ShortStrip = Int where 0 <= it <= 3
+pub data ShortRule { shape: ShortPattern, strip: ShortStrip, prepended: Prepended, is_local: Bool }
+
+// Each rule is named for its position.
+pub fn short_plan(rules: [ShortRule]) -> List<Rule> {
+  List.filled_by(rules.size, at => {
+    matched = rules[at].shape.pattern()
+    Rule {
+      name: "r{at}",
+      pattern: matched,
+      strip: min(rules[at].strip, matched.length()),
+      prepend: rules[at].prepended.digits,
+      destination: if rules[at].is_local { :extension("1") } else { :trunk("1") },
+    }
+  })
+}
+
 // Every number of up to so many digits, in their order as text.
 pub fn numbers_up_to(digits: Int) -> List<Number> {
   var numbers = List<Number>()
