@@ -21,8 +21,13 @@ pub fn only(digit: Digit) -> Mask { 1 << digit }
 // past its length allow any digit, so that loops over all 32 can be vectorized.
 pub type Block { pub readonly length: Length, pub readonly masks: [Mask; max_digits] }
 
-pub fn Block.everything(length: Length) -> Block {
-  Block { length, masks: [any_digit; max_digits] }
+// The numbers of this length that have these digits, starting at the place `from`.
+pub fn Block.with_digits(length: Length, from: Place, fixed: Str) -> Block {
+  require from + fixed.size <= length, digits.is_all_digits(fixed)
+
+  var masks = [any_digit; max_digits]
+  for offset, byte in fixed.bytes { masks[from + offset] = only(byte - '0') }
+  Block { length, masks }
 }
 
 pub fn Block.of(pattern: Pattern) -> Block {

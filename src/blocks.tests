@@ -15,8 +15,10 @@ test "every set of digits is written so that it reads back the same" {
   for mask in 1..1024 { expect block_of(written([Mask(mask)])).masks[0] == mask }
 }
 
+expect Block.with_digits(4, 1, "90") == block_of("X90X")
+
 expect count(block_of("91900NXXXXXX").masks[..12]) == 8_000_000
-expect count(Block.everything(32).masks).text() == "1{"0".repeat(32)}"
+expect count(block_of("X".repeat(32)).masks).text() == "1{"0".repeat(32)}"
 
 test "blocks overlap and cover each other as their patterns' numbers do" (
   first: ShortPattern,

@@ -37,7 +37,7 @@ pub Rule is Json
 // Where a number is sent, with which digits, and by which rule. An unrouted number has no Route.
 pub data Route is Json { rule: Name, destination: Destination, digits: Text }
 
-fn Rule.route(self, number: Number) -> Route {
+pub fn Rule.route(self, number: Number) -> Route {
   require @pattern.matches(number)
   claim result.rule == @name and result.destination == @destination
   claim result.digits.bytes == @prepend.bytes + number.bytes[@strip..]
