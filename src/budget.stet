@@ -6,9 +6,9 @@ pub table GaveUp  | explanation: Literal {
   too_intricate   | "The patterns overlap too intricately."
 }
 
-// A step is about as much work as comparing two patterns. `bytes_per_search` limits the memory
-// of each search, which is freed before the next.
-pub data Budget { steps: Int = 200_000_000, bytes_per_search: Int = 20_000_000 }
+// A step takes about a nanosecond. `bytes_per_search` limits the memory of each search, which is
+// freed before the next.
+pub data Budget { steps: Int = 500_000_000, bytes_per_search: Int = 20_000_000 }
 
 pub fn Budget.spend(edit self, steps: Int) {
   if steps > @steps { fail GaveUp.too_intricate }

@@ -67,7 +67,7 @@ fn Side.may_meet(self, at: Size, rival: Size) -> Bool {
   at == @last_rival.size or rival <= @last_rival[at]
 }
 
-const pair_steps = 40
+const pair_steps = 60
 
 // The numbers that go by both of these rules, and that they treat differently.
 fn Plans.changed_between(self, before: Size, after: Size, edit budget: Budget) -> Tally? {

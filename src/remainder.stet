@@ -13,7 +13,7 @@ pub type Remainder { block: Block, takers: List<Taker> }
 pub fn Remainder.of(block: Block) -> Remainder { Remainder { block, takers: [] } }
 
 pub fn Remainder.remove(edit self, others: [Block], edit budget: Budget) {
-  budget.spend(others.size)
+  budget.spend(comparison_steps * others.size)
   for other in others {
     if other.overlaps(@block) {
       budget.spend(taker_steps)
@@ -47,9 +47,10 @@ pub fn Remainder.is_empty(self, edit budget: Budget) -> Bool {
 }
 
 // What the parts of a search cost, in steps and in bytes.
-const taker_steps = 20
-const visit_steps = 100
-const live_steps = 4
+const comparison_steps = 3
+const taker_steps = 30
+const visit_steps = 150
+const live_steps = 3
 const known_bytes = 250
 
 type Goal = all | any_one
