@@ -71,6 +71,24 @@ A proposal's edits are made in order. Without `before`, a rule goes last.
 | `move` | `name`, and optionally `before` |
 | `change` | `name`, and any of `pattern`, `strip`, `prepend` and `destination` |
 
+## Ranges and unreachable rules
+
+Test numbers can miss a change, so a proposal also has ranges. A range is all the numbers, stored or
+not, whose destination or rewritten digits would change, and which share one rule before and one rule
+after. Being unrouted counts as a rule. Ranges are in the order of their examples, as text.
+
+| Field | Meaning |
+|-|-|
+| `pattern` | The narrowest pattern that matches all its numbers |
+| `is_whole` | Whether every number that this pattern matches is in the range |
+| `count` | How many numbers it has, as a string of digits |
+| `example`, `before`, `after` | Its lowest number, and where that goes |
+| `tested` | How many numbers of the proposal's list are in it |
+
+A rule of the proposed plan is `unreachable` if earlier rules take all its numbers between them. Its
+`is_new` is false only if the base's rule of that name was unreachable too. Both are judged against
+the proposal's own base, whether it's open or decided.
+
 ## Routes
 
 Routes under `/api` take and return JSON, and the others are pages and forms. All of these need the
@@ -82,6 +100,7 @@ cookie from `POST /login`. There are also `/logout`, `/forgot`, `/password` and 
 | `GET /proposals/:id` | All | A proposal's page |
 | `GET /proposals/:id/changes.csv` | All | Its changed test numbers |
 | `GET /api/proposals/:id` | All | Its status, edits, proposed rules and changed test numbers |
+| `GET /api/proposals/:id/ranges` | All | Its `base`, `ranges` and `unreachable` rules |
 | `POST /api/proposals` | Administrators | Propose, with `title`, `base` and `edits` |
 | `POST /proposals/:id/reevaluate` | Administrators, reviewers | Make the current revision its base |
 | `POST /proposals/:id/approve` | Reviewers | With the `base` and `test_numbers_version` of the list that was read, and an optional `comment` |

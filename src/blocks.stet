@@ -32,10 +32,10 @@ pub fn Block.with_digits(length: Length, from: Place, fixed: Str) -> Block {
 
 pub fn Block.of(pattern: Pattern) -> Block {
   var masks = [any_digit; max_digits]
-  for place, set in pattern.sets {
+  for place in 0..pattern.length() {
     var mask: Mask = 0
     for digit in 0..10 {
-      if set[digit] { mask |= only(digit) }
+      if pattern.allows(place, digit) { mask |= only(digit) }
     }
 
     masks[place] = mask

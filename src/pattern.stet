@@ -5,10 +5,10 @@ import ./digits { max_digits, Number }
 const max_text_size = 400
 
 // Whether each of the digits 0 to 9 is allowed at one position.
-pub type DigitSet = [Bool; 10]
+type DigitSet = [Bool; 10]
 
 // `written` is kept so that a pattern is shown and saved just as its author wrote it.
-pub type Pattern { written: Text, pub readonly sets: List<DigitSet> }
+pub type Pattern { written: Text, sets: List<DigitSet> }
 
 pub Pattern is Equal
 
@@ -23,6 +23,9 @@ pub Pattern is FromText {
 
 // How many digits a matching number has.
 pub fn Pattern.length(self) -> Size { @sets.size }
+
+// `place` counts from 0.
+pub fn Pattern.allows(self, place: Size, digit: Int) -> Bool { @sets[place][digit] }
 
 pub fn Pattern.matches(self, number: Number) -> Bool {
   claim result

@@ -9,9 +9,11 @@ import ./edits { Edit }
 import ./impact { Label }
 import ./notices
 import ./proposal { Edits, Proposal, RevisionNumber, Status, Title }
+import ./reach { Unreachable }
 import ./review
 import ./routing { Route, Rule }
 import ./state { database }
+import ./survey { RangeView }
 
 pub fn add_routes(edit router: http.Router<Text>) {
   router.with(
@@ -19,6 +21,7 @@ pub fn add_routes(edit router: http.Router<Text>) {
     group => group.write("POST /api/proposals", propose),
   )
   router.read("GET /api/proposals/:id", show)
+  router.read("GET /api/proposals/:id/ranges", show_ranges)
 }
 
 data NewProposal is Json { title: Title, base: RevisionNumber, edits: Edits }
@@ -90,4 +93,13 @@ fn show(_: SignedIn<Text>, request: Request, id: Str) -> ProposalView {
       }),
     }
   })
+}
+
+data RangesView { base: Int, ranges: List<RangeView>?, unreachable: List<Unreachable>? }
+RangesView is Json { writes_null = true }
+
+fn show_ranges(_: SignedIn<Text>, request: Request, id: Str) -> RangesView {
+  shown = database.read(request, state => review.of(state, id))
+  (ranges, unreachable) = request.compute(() => shown.survey().views())
+  RangesView { base: shown.proposal.base, ranges, unreachable }
 }

@@ -70,9 +70,9 @@ fn check_against_model(base: [Rule], proposed: [Rule]) {
     // The narrowest pattern has, at each place, just the digits that occur there.
     narrowest = pattern_of(range.pattern)
     expect narrowest.length() == members[0].size
-    for place, set in narrowest.sets {
+    for place in 0..narrowest.length() {
       for digit in 0..10 {
-        expect set[digit] == members.any(number => number[place] == '0' + digit)
+        expect narrowest.allows(place, digit) == members.any(number => number[place] == '0' + digit)
       }
     }
 

@@ -4,6 +4,7 @@ import ./impact { ChangeList }
 import ./proposal { Grounds, Proposal, Status }
 import ./routing { Rule }
 import ./state { State }
+import ./survey { Survey }
 
 // `is_kept` says that `list` was saved with the decision, and isn't for today's test numbers.
 pub data Review {
@@ -50,6 +51,9 @@ pub fn of(state: State, id: Str) -> Review {
     list: kept else state.current_list(proposal),
   }
 }
+
+// This can take most of a second, so a route calls it in `request.compute`.
+pub fn Review.survey(self) -> Survey { survey.of(@base_rules, @proposal.rules, @list.changes) }
 
 // A reviewer never approves a change that they weren't shown. Whatever has happened since they read
 // a list, if an approval with its grounds passes, then the list had just what the approval changes.

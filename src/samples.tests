@@ -33,10 +33,10 @@ pub fn ShortPattern.pattern(self) -> Pattern {
 
 // These make different rules send some numbers with the same digits, and some with others.
 pub table Prepended | digits: Str {
-  nothing | ""
-  one | "1"
-  nine | "9"
-  nine_one | "91"
+  nothing           | ""
+  one               | "1"
+  nine              | "9"
+  nine_one          | "91"
 }
 
 pub type ShortStrip = Int where 0 <= it <= 3

@@ -1,0 +1,75 @@
+import server/scenarios { anonymous, kill, Reply, start, TestClient }
+import ./scenes {
+  approve_as_read, changed_numbers, log_in, request_reevaluation, submit, with_server,
+}
+import ./surveyed {
+  cover_services, national_first, open_with_plan, propose_plan, range_lines, rewrite_services,
+}
+
+with scenarios
+
+fn ranges_of(by: TestClient, id: Str) -> Reply { by.get("/api/proposals/{id}/ranges") }
+
+test "a first plan has a range for each rule, which stay the same once it's approved" {
+  with_server(() => {
+    (_, rex, id) = propose_plan()
+    shown = ranges_of(rex, id)
+    expect shown.int_at("base") == 0 and shown.json_at("unreachable") == "[]"
+    expect range_lines(shown) == [
+      "[2-8]11 true 7 211 unrouted services 1",
+      "911 true 1 911 unrouted emergency 1",
+      "91NXXNXXXXXX false 6392000000 912002000000 unrouted national 1",
+      "91900NXXXXXX true 8000000 919002000000 unrouted premium 0",
+    ]
+
+    expect approve_as_read(rex, id).status() == 303
+    expect ranges_of(rex, id).body == shown.body
+    expect ranges_of(log_in("owner"), id).body == shown.body
+    expect ranges_of(anonymous(), id).status() == 401
+    expect ranges_of(rex, "nothing").status() == 404
+  })
+}
+
+test "a change that no test number covers has a range, whose `tested` follows the list" {
+  with_server(() => {
+    (ada, rex) = open_with_plan()
+    id = submit(ada, 1, national_first)
+    expect changed_numbers(rex, id).is_empty()
+    expect ranges_of(rex, id).body.trim()
+      == `{"base":1,"ranges":[{"pattern":"91900NXXXXXX","is_whole":true,"count":"8000000",`
+        + `"example":"919002000000","tested":0,`
+        + `"before":{"rule":"premium","destination":{"extension":"100"},"digits":"919002000000"},`
+        + `"after":{"rule":"national","destination":{"trunk":"pstn"},"digits":"19002000000"}}],`
+        + `"unreachable":[{"name":"premium","is_new":true}]}`
+
+    expect rex.post("/api/test-numbers", `{"numbers":[{"number":"919005550100"}]}`).status() == 204
+    expect ranges_of(rex, id).int_at("ranges.0.tested") == 1
+    expect rex.post("/proposals/{id}/reject", "", :form).status() == 303
+    expect rex.delete("/api/test-numbers/919005550100").status() == 204
+    expect ranges_of(rex, id).int_at("ranges.0.tested") == 1
+    kill()
+    start([])
+    expect ranges_of(rex, id).int_at("ranges.0.tested") == 1
+  })
+}
+
+test "ranges and unreachable rules are judged against the proposal's own base" {
+  with_server(() => {
+    (ada, rex) = open_with_plan()
+    rewriting = submit(ada, 1, rewrite_services)
+    first = ranges_of(rex, rewriting)
+    expect range_lines(first) == ["[235-8]11 true 6 211 services services 0"]
+    expect first.text_at("ranges.0.before.digits") == "211"
+    expect first.text_at("ranges.0.after.digits") == "411"
+
+    covering = submit(ada, 1, cover_services)
+    expect ranges_of(rex, covering).body.trim()
+      == `{"base":1,"ranges":[],"unreachable":[{"name":"services","is_new":true}]}`
+    expect approve_as_read(rex, covering).status() == 303
+    expect ranges_of(rex, rewriting).body == first.body
+
+    expect request_reevaluation(ada, rewriting).status() == 303
+    expect ranges_of(rex, rewriting).body.trim()
+      == `{"base":2,"ranges":[],"unreachable":[{"name":"services","is_new":false}]}`
+  })
+}
