@@ -99,6 +99,7 @@ cookie from `POST /login`. There are also `/logout`, `/forgot`, `/password` and 
 | `GET /` | All | The list of proposals |
 | `GET /proposals/:id` | All | A proposal's page |
 | `GET /proposals/:id/changes.csv` | All | Its changed test numbers |
+| `GET /proposals/:id/ranges.csv` | All | Its ranges |
 | `GET /api/proposals/:id` | All | Its status, edits, proposed rules and changed test numbers |
 | `GET /api/proposals/:id/ranges` | All | Its `base`, `ranges` and `unreachable` rules |
 | `POST /api/proposals` | Administrators | Propose, with `title`, `base` and `edits` |

@@ -1,21 +1,28 @@
-// A proposal's changed test numbers, as a CSV file.
+// A proposal's changed test numbers, and its ranges, as CSV files.
 import csv
+import error
 import server/http { Request, Response, SignedIn }
 import server/sheets
 import server/verbs { Verbs }
 import ./review
 import ./routing { Route }
 import ./state { database }
+import ./survey { TestedRange }
 
 pub fn add_routes(edit router: http.Router<Text>) {
   router.read("GET /proposals/:id/changes.csv", download)
+  router.read("GET /proposals/:id/ranges.csv", download_ranges)
 }
 
-const columns: List<Text> = [
-  "number", "label",
+const route_columns: List<Text> = [
   "destination_before", "digits_before", "rule_before",
   "destination_after", "digits_after", "rule_after",
 ]
+
+const columns: List<Text> = ["number", "label"] + route_columns
+
+const range_columns: List<Text> =
+  ["pattern", "is_whole", "count", "tested", "example"] + route_columns
 
 fn download(_: SignedIn<Text>, request: Request, id: Str) -> Response {
   database.read(request, state => {
@@ -34,6 +41,38 @@ fn download(_: SignedIn<Text>, request: Request, id: Str) -> Response {
 
     sheets.download("proposal-{id}-revision-{shown.proposal.base}.csv", sheet)
   })
+}
+
+fn download_ranges(_: SignedIn<Text>, request: Request, id: Str) -> Response {
+  shown = database.read(request, state => review.of(state, id))
+  request.compute(() => match shown.survey() {
+    :worked_out(found) => sheets.download(
+      "proposal-{id}-revision-{shown.proposal.base}-ranges.csv",
+      ranges_sheet(found.ranges),
+    )
+    :gave_up(reason) =>
+      fail error.conflict("The ranges couldn't be worked out. {reason.explanation}")
+  })
+}
+
+fn ranges_sheet(ranges: [TestedRange]) -> csv.Writer {
+  // `:words` would also mark true and false, which a spreadsheet reads rightly.
+  formats =
+    range_columns.map<csv.ColumnFormat>(name => if name == "is_whole" { :general } else { :words })
+  var sheet = csv.Writer.for_people(',', formats)
+  sheet.write_row(range_columns)
+  for TestedRange { range, tested } in ranges {
+    sheet.write_cell(range.pattern)
+    sheet.write_cell("{range.is_whole}")
+    sheet.write_cell(range.count.text())
+    sheet.write_cell("{tested}")
+    sheet.write_cell(range.example)
+    write_route(edit sheet, range.before)
+    write_route(edit sheet, range.after)
+    sheet.end_row()
+  }
+
+  sheet
 }
 
 fn write_route(edit sheet: csv.Writer, route: Route?) {

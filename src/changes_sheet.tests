@@ -1,5 +1,8 @@
-import server/scenarios { anonymous }
+import server/scenarios { anonymous, TestClient }
 import ./scenes { first_edits, open_desk, submit, with_server }
+import ./surveyed {
+  cover_services, insertion, open_with_plan, propose_plan, rewrite_services, to_pstn,
+}
 
 with scenarios
 
@@ -21,5 +24,53 @@ test "the download has a row for each changed number, which a spreadsheet won't 
       `300|'=1+1, "two"|unrouted|||extension 100|300|office`,
       "911|Emergency|unrouted|||trunk psap|911|emergency",
     ]
+  })
+}
+
+const ranges_heading = "pattern|is_whole|count|tested|example|"
+  + "destination_before|digits_before|rule_before|destination_after|digits_after|rule_after"
+
+fn range_rows(by: TestClient, id: Str) -> List<Text> {
+  reply = by.get("/proposals/{id}/ranges.csv")
+  expect reply.header("content-disposition").starts_with("attachment")
+  csv.rows(reply.body.trim_prefix("\u{feff}"), ',').map(row => row.join("|"))
+}
+
+test "the ranges' download has a row for each range" {
+  with_server(() => {
+    (ada, rex, id) = propose_plan()
+    expect anonymous().get("/proposals/{id}/ranges.csv").status() == 401
+    expect range_rows(rex, id) == [
+      ranges_heading,
+      "[2-8]11|true|7|1|211|unrouted|||trunk pstn|211|services",
+      "911|true|1|1|911|unrouted|||trunk psap|911|emergency",
+      "91NXXNXXXXXX|false|6392000000|1|'912002000000|unrouted|||trunk pstn|12002000000|national",
+      "91900NXXXXXX|true|8000000|0|'919002000000|unrouted|||extension 100|'919002000000|premium",
+    ]
+
+    _ = scenes.approve_as_read(rex, id)
+    expect range_rows(rex, submit(ada, 1, rewrite_services))[1..]
+      == ["[235-8]11|true|6|0|211|trunk pstn|211|services|trunk pstn|411|services"]
+    expect range_rows(rex, submit(ada, 1, cover_services)) == [ranges_heading]
+  })
+}
+
+test "the largest count is exact, and a spreadsheet won't alter or run a range's cells" {
+  with_server(() => {
+    (ada, rex) = open_with_plan()
+    (anything, zeros) = ("X".repeat(32), "0".repeat(32))
+    id = submit(
+      ada,
+      1,
+      insertion("-all", anything, to_pstn) + "," + insertion("uk", "011", to_pstn),
+    )
+    expect range_rows(rex, id)[1..] == [
+      "{anything}|true|'1{zeros}|0|'{zeros}|unrouted|||trunk pstn|'{zeros}|'-all",
+      "'011|true|1|0|'011|unrouted|||trunk pstn|'011|uk",
+    ]
+
+    shown = rex.get("/api/proposals/{id}/ranges")
+    expect shown.text_at("ranges.0.count") == "1{zeros}"
+      and shown.text_at("ranges.0.example") == zeros
   })
 }
