@@ -14,6 +14,7 @@
   th, td { text-align: left; vertical-align: top; padding: 0.35rem 0.75rem 0.35rem 0; border-bottom: 1px solid #d8dde5; }
   code { font-size: 1.1em; }
   small { display: block; color: #5b6675; }
-  .unrouted { color: #b3261e; }
+  .range { font-weight: normal; }
+  .unrouted, .warning { color: #b3261e; }
   .notice { background: #fff4d6; border-left: 4px solid #d99a00; padding: 0.6rem 1rem; }
 </style>
