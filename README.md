@@ -103,6 +103,7 @@ cookie from `POST /login`. There are also `/logout`, `/forgot`, `/password` and 
 | `GET /api/proposals/:id` | All | Its status, edits, proposed rules and changed test numbers |
 | `GET /api/proposals/:id/ranges` | All | Its `base`, `ranges` and `unreachable` rules |
 | `POST /api/proposals` | Administrators | Propose, with `title`, `base` and `edits` |
+| `POST /api/previews` | Administrators | With `base` and `edits`, the `changes`, `ranges` and `unreachable` that the proposal would have. It stores nothing |
 | `POST /proposals/:id/reevaluate` | Administrators, reviewers | Make the current revision its base |
 | `POST /proposals/:id/approve` | Reviewers | With the `base` and `test_numbers_version` of the list that was read, and an optional `comment` |
 | `POST /proposals/:id/reject` | Reviewers | With an optional `comment` |

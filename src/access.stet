@@ -16,13 +16,14 @@ pub Role is Json
 
 pub fn role_of(rank: Int) -> Role? { Role.all.first_where(role => role.rank == rank) }
 
-pub type Action = add_test_numbers | remove_test_number | propose | reevaluate | decide
+pub type Action = add_test_numbers | remove_test_number | propose | preview | reevaluate | decide
 
 // An administrator who could remove a test number could hide what their proposal does to it.
 table is_allowed(role: Role, action: Action) -> Bool {
   :administrator or :reviewer | :add_test_numbers   => true
   :reviewer                   | :remove_test_number => true
   :administrator              | :propose            => true
+  :administrator              | :preview            => true
   :administrator or :reviewer | :reevaluate         => true
   :reviewer                   | :decide             => true
   _                           | _                   => false
@@ -39,7 +40,12 @@ pub fn permit(tx: Tx, action: Action) {
     fail error.forbidden("your role has just been changed", code: "not_allowed")
   }
 
-  if not may(tx.role, action) {
+  permit_role(tx.role, action)
+}
+
+// This is enough for an action that saves nothing.
+pub fn permit_role(rank: Int, action: Action) {
+  if not may(rank, action) {
     fail error.forbidden("your role doesn't allow that", code: "not_allowed")
   }
 }

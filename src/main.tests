@@ -6,7 +6,7 @@ import server/scenarios { anonymous, Reply, TestClient, wait }
 import server/two_worlds
 import ./scenes {
   approve_as_read, change_standing, first_edits, id_of, join, log_in, request_reevaluation, submit,
-  try_log_in, with_server,
+  try_log_in, try_preview, with_server,
 }
 
 with scenarios
@@ -31,16 +31,19 @@ fn set_up_team(name: Str) -> Customer {
   expect request_reevaluation(administrator, ids[1]).status() == 303
   expect reviewer.post("/proposals/{ids[2]}/reject", "comment={name}", :form).status() == 303
 
+  reordered = first_edits + `,{"op":"move","name":"office","before":"emergency"}`
+  expect try_preview(administrator, 0, reordered).status() == 200
+
   shut_out = `{"role":"reviewer","is_active":false}`
   Customer {
     people: [reviewer, administrator, owner],
     refused: [
-      (reviewer, "POST /api/proposals"),
+      (reviewer, "POST /api/proposals /api/previews"),
       (reviewer, "/api/people/*"),
       (administrator, "/api/people/*"),
       (administrator, "DELETE /api/test-numbers/*"),
       (administrator, "POST /proposals/* except /proposals/:id/reevaluate"),
-      (owner, "POST DELETE /proposals/* /api/proposals/* /api/test-numbers/*"),
+      (owner, "POST DELETE /proposals/* /api/proposals/* /api/previews /api/test-numbers/*"),
     ],
     leavers: [(spare, owner.new_request("PUT", "/api/people/{id_of("{name}-sue")}", shut_out))],
   }

@@ -1,4 +1,4 @@
-// The routes by which a program makes a proposal, and reads one.
+// The routes by which a program makes a proposal, previews one and reads one.
 import error
 import json { Json }
 import server/http { Created, Reply, Request, Response, SignedIn }
@@ -6,20 +6,21 @@ import server/verbs { Verbs }
 import ./access
 import ./digits { Number }
 import ./edits { Edit }
-import ./impact { Label }
+import ./impact { Change, Label }
 import ./notices
 import ./proposal { Edits, Proposal, RevisionNumber, Status, Title }
 import ./reach { Unreachable }
 import ./review
 import ./routing { Route, Rule }
-import ./state { database }
+import ./state { database, State }
 import ./survey { RangeView }
 
 pub fn add_routes(edit router: http.Router<Text>) {
-  router.with(
-    http.Options { max_body: 2_000_000 },
-    group => group.write("POST /api/proposals", propose),
-  )
+  router.with(http.Options { max_body: 2_000_000 }, group => {
+    group.write("POST /api/proposals", propose)
+    group.read("POST /api/previews", preview)
+  })
+
   router.read("GET /api/proposals/:id", show)
   router.read("GET /api/proposals/:id/ranges", show_ranges)
 }
@@ -35,14 +36,7 @@ fn propose(caller: SignedIn<Text>, request: Request, new: NewProposal) -> Respon
     }
 
     access.permit(tx, :propose)
-    base_rules = error.check_field("base", state.rules_at(new.base), "isn't a revision")
-    rules = edits.apply(base_rules, new.edits) catch misfit {
-      fail error.bad_request(
-        "edits[{misfit.index}]: {misfit.problem.explanation}",
-        code: "bad_edit",
-      )
-    }
-
+    (_, rules) = plans_for(state, new.base, new.edits)
     proposal = Proposal {
       title: new.title,
       author: tx.user_id,
@@ -56,6 +50,40 @@ fn propose(caller: SignedIn<Text>, request: Request, new: NewProposal) -> Respon
     notices.queue(edit tx, id, proposal)
     state.proposals.insert(id, proposal)
     Created(Proposed { id }).respond()
+  })
+}
+
+// Returns the base's rules, and what the edits make of them.
+fn plans_for(state: State, base: RevisionNumber, wanted: Edits) -> (List<Rule>, List<Rule>) {
+  base_rules = error.check_field("base", state.rules_at(base), "isn't a revision")
+  rules = edits.apply(base_rules, wanted) catch misfit {
+    fail error.bad_request("edits[{misfit.index}]: {misfit.problem.explanation}", code: "bad_edit")
+  }
+
+  (base_rules, rules)
+}
+
+data NewPreview is Json { base: RevisionNumber, edits: Edits }
+
+data Preview {
+  changes: List<ChangeView>,
+  ranges: List<RangeView>?,
+  unreachable: List<Unreachable>?,
+}
+
+Preview is Json { writes_null = true }
+
+fn preview(caller: SignedIn<Text>, request: Request, new: NewPreview) -> Preview {
+  access.permit_role(caller.role, :preview)
+  ((base_rules, rules), numbers) = database.read(
+    request,
+    state => (plans_for(state, new.base, new.edits), state.all_test_numbers()),
+  )
+
+  request.compute(() => {
+    changes = impact.changes(base_rules, rules, numbers)
+    (ranges, unreachable) = survey.of(base_rules, rules, changes).views()
+    Preview { changes: changes.map(ChangeView.of), ranges, unreachable }
   })
 }
 
@@ -74,6 +102,15 @@ data ProposalView is Json {
 data ChangeView { number: Number, label: Label, before: Route?, after: Route? }
 ChangeView is Json { writes_null = true }
 
+fn ChangeView.of(change: Change) -> ChangeView {
+  ChangeView {
+    number: change.tested.number,
+    label: change.tested.label,
+    before: change.before,
+    after: change.after,
+  }
+}
+
 fn show(_: SignedIn<Text>, request: Request, id: Str) -> ProposalView {
   database.read(request, state => {
     found = review.of(state, id)
@@ -85,12 +122,7 @@ fn show(_: SignedIn<Text>, request: Request, id: Str) -> ProposalView {
       test_numbers_version: found.list.test_numbers_version,
       edits: found.proposal.edits,
       rules: found.proposal.rules,
-      changes: found.list.changes.map(change => ChangeView {
-        number: change.tested.number,
-        label: change.tested.label,
-        before: change.before,
-        after: change.after,
-      }),
+      changes: found.list.changes.map(ChangeView.of),
     }
   })
 }

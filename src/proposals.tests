@@ -1,5 +1,8 @@
-import server/scenarios
-import ./scenes { changed_numbers, first_edits, join, open_desk, submit, try_submit, with_server }
+import server/scenarios { anonymous, checkpoint, consistently, stored_rows, wait }
+import ./scenes {
+  changed_numbers, first_edits, join, open_desk, submit, try_preview, try_submit, with_server,
+}
+import ./surveyed { open_with_plan, range_lines }
 
 with scenarios
 
@@ -45,6 +48,51 @@ test "only an administrator proposes" {
   with_server(() => {
     for client in [join("rex", "reviewer"), scenes.log_in("owner")] {
       expect try_submit(client, 0, first_edits).status() == 403
+    }
+  })
+}
+
+const hide_emergency = `{"op":"change","name":"emergency","pattern":"9911"}`
+
+test "a preview has what the proposal would have, and stores nothing and mails nobody" {
+  with_server(() => {
+    (ada, _) = open_with_plan()
+    wait(1m)
+    (front_page, rows, since) = (ada.get("/").body, stored_rows(), checkpoint())
+    shown = try_preview(ada.with_header("idempotency-key", "once"), 1, hide_emergency)
+    expect shown.status() == 200 and shown.json_at("unreachable") == "[]"
+    expect shown.int_at("changes.size") == 1 and shown.text_at("changes.0.number") == "911"
+    expect range_lines(shown)
+      == ["911 true 1 911 emergency services 1", "9911 true 1 9911 unrouted emergency 0"]
+
+    expect consistently(20s, () => since.outgoing_calls("MAIL").is_empty())
+    expect ada.get("/").body == front_page and stored_rows() == rows
+
+    id = submit(ada, 1, hide_emergency)
+    expect shown.json_at("changes") == ada.get("/api/proposals/{id}").json_at("changes")
+    expect shown.json_at("ranges") == ada.get("/api/proposals/{id}/ranges").json_at("ranges")
+  })
+}
+
+test "a preview is refused just as its proposal would be" {
+  with_server(() => {
+    (ada, rex) = open_with_plan()
+    remove_nothing = `{"op":"remove","name":"nothing"}`
+    for (by, base, wanted, status) in [
+      (rex, 1, hide_emergency, 403),
+      (rex, 1, remove_nothing, 403),
+      (scenes.log_in("owner"), 1, hide_emergency, 403),
+      (anonymous(), 1, hide_emergency, 401),
+      (ada, 1, remove_nothing, 400),
+      (ada, 0, hide_emergency, 400),
+      (ada, 2, hide_emergency, 400),
+      (ada, -1, hide_emergency, 400),
+      (ada, 1, "", 400),
+      (ada, 1, `{"op":"change","name":"emergency","pattern":"9["}`, 400),
+      (ada, 1, `{"op":"change","name":"emergency","strip":4}`, 400),
+    ] {
+      refused = try_preview(by, base, wanted)
+      expect refused.status() == status and refused.body == try_submit(by, base, wanted).body
     }
   })
 }

@@ -99,6 +99,10 @@ pub fn try_submit(by: TestClient, base: Int, edits: Str, title: Str = "Tidy up")
   by.post("/api/proposals", "\{\"title\":{json.quote(title)},\"base\":{base},\"edits\":[{edits}]}")
 }
 
+pub fn try_preview(by: TestClient, base: Int, edits: Str) -> Reply {
+  by.post("/api/previews", "\{\"base\":{base},\"edits\":[{edits}]}")
+}
+
 // Returns the new proposal's id.
 pub fn submit(by: TestClient, base: Int, edits: Str, title: Str = "Tidy up") -> Text {
   try_submit(by, base, edits, title).text_at("id")
