@@ -89,6 +89,16 @@ A rule of the proposed plan is `unreachable` if earlier rules take all its numbe
 `is_new` is false only if the base's rule of that name was unreachable too. Both are judged against
 the proposal's own base, whether it's open or decided.
 
+The desk gives up if there are over 10,000 ranges, or if the patterns overlap too intricately. That's
+when the two plans need over 500 million steps, or one range or rule needs over 20 MB of notes. Both
+are counted and not timed, so they depend only on the plans. The steps take about half a second. Adding
+12 exchanges across 800 area codes, for 9,600 ranges, takes 21 million, while some plans of a few
+dozen long rules that are mostly `X` take too many. `ranges` and `unreachable` are then null, the
+ranges' CSV gets 409, and the page says so. The list and the decision work as usual.
+
+Requests that work out ranges take turns, one fewer at a time than there are cores but at least two,
+so that decisions don't wait for them. One that has waited 20 seconds for its turn gets 503.
+
 ## Routes
 
 Routes under `/api` take and return JSON, and the others are pages and forms. All of these need the

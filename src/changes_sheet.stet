@@ -44,15 +44,14 @@ fn download(_: SignedIn<Text>, request: Request, id: Str) -> Response {
 }
 
 fn download_ranges(_: SignedIn<Text>, request: Request, id: Str) -> Response {
-  shown = database.read(request, state => review.of(state, id))
-  request.compute(() => match shown.survey() {
-    :worked_out(found) => sheets.download(
-      "proposal-{id}-revision-{shown.proposal.base}-ranges.csv",
-      ranges_sheet(found.ranges),
-    )
+  (shown, surveyed) = review.with_survey(request, id)
+  sheet = match surveyed {
+    :worked_out(found) => ranges_sheet(found.ranges)
     :gave_up(reason) =>
       fail error.conflict("The ranges couldn't be worked out. {reason.explanation}")
-  })
+  }
+
+  sheets.download("proposal-{id}-revision-{shown.proposal.base}-ranges.csv", sheet)
 }
 
 fn ranges_sheet(ranges: [TestedRange]) -> csv.Writer {

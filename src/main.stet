@@ -10,6 +10,7 @@ import server/http
 import server/mail
 import server/members
 import server/saved_state
+import server/slots
 import ./access { Role }
 import ./accounts
 import ./changes_sheet
@@ -82,6 +83,7 @@ fn explain(failure: error.Error) -> Text {
 table sentence_for(code: Str) -> Str {
   "bad_code" => "This link has expired or been used. Ask for a new one, or for a new invitation."
   "shut_out" => "The desk's owner has shut this account out."
+  "busy"     => "The desk is busy. Try again in a moment."
   "too_many" => "There have been too many tries. Wait a while, and then try again."
   else       => "The desk refused that. Go back, reload the page and try again."
 }
@@ -102,7 +104,8 @@ fn main() {
 
   // Check the settings first, since opening the data may upgrade it, and that can't be undone.
   http_config.validate(host)
-  with saved_state.Store = database.open(saved_state.Options { members: member_options }) {
+  with saved_state.Store = database.open(saved_state.Options { members: member_options }),
+      slots.Slots = slots.SlotTable.new() {
     owner.install()
     cores.each(config.core_count(port), _ => {
       with mail.Transport = mail_settings.relay() {

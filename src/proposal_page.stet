@@ -11,19 +11,19 @@ import ./proposal { Decision }
 import ./review { Review }
 import ./routing { Name, Route, Rule }
 import ./state { database }
+import ./survey { Survey }
 import ./survey_section
 
 pub fn add_routes(edit router: http.Router<Text>) { router.read("GET /proposals/:id", show) }
 
 fn show(caller: SignedIn<Text>, request: Request, id: Str) -> Response {
-  shown = database.read(request, state => review.of(state, id))
-  surveyed = request.compute(() => survey_section.render(id, shown.survey()))
+  (shown, surveyed) = review.with_survey(request, id)
 
-  // This comes last, so that it has everyone whom the proposal names.
+  // This comes second, so that it has everyone whom the proposal names.
   render(shown, surveyed, caller, database.members())
 }
 
-fn render(shown: Review, surveyed: Html, caller: SignedIn<Text>, people: Members) -> Response {
+fn render(shown: Review, surveyed: Survey, caller: SignedIn<Text>, people: Members) -> Response {
   edit_items = shown.proposal.edits.map<Html>(each_edit => "<li>{describe(each_edit)}</li>")
   layout.member_page(shown.proposal.title, """
     <p>Proposed by {layout.person(people, shown.proposal.author)} on {layout.date(shown.proposal.created_at)},
@@ -32,7 +32,7 @@ fn render(shown: Review, surveyed: Html, caller: SignedIn<Text>, people: Members
     <h2>Test numbers that would change</h2>
     {list_note(shown)}
     {changes_section(shown)}
-    {surveyed}
+    {survey_section.render(shown.id, surveyed)}
     <h2>Edits</h2>
     <ol>{edit_items}</ol>
     {actions(shown, caller)}

@@ -14,6 +14,7 @@ import ./review
 import ./routing { Route, Rule }
 import ./state { database, State }
 import ./survey { RangeView }
+import ./turns
 
 pub fn add_routes(edit router: http.Router<Text>) {
   router.with(http.Options { max_body: 2_000_000 }, group => {
@@ -75,15 +76,17 @@ Preview is Json { writes_null = true }
 
 fn preview(caller: SignedIn<Text>, request: Request, new: NewPreview) -> Preview {
   access.permit_role(caller.role, :preview)
-  ((base_rules, rules), numbers) = database.read(
-    request,
-    state => (plans_for(state, new.base, new.edits), state.all_test_numbers()),
-  )
+  turns.wait_for(() => {
+    ((base_rules, rules), numbers) = database.read(
+      request,
+      state => (plans_for(state, new.base, new.edits), state.all_test_numbers()),
+    )
 
-  request.compute(() => {
-    changes = impact.changes(base_rules, rules, numbers)
-    (ranges, unreachable) = survey.of(base_rules, rules, changes).views()
-    Preview { changes: changes.map(ChangeView.of), ranges, unreachable }
+    request.compute(() => {
+      changes = impact.changes(base_rules, rules, numbers)
+      (ranges, unreachable) = survey.of(base_rules, rules, changes).views()
+      Preview { changes: changes.map(ChangeView.of), ranges, unreachable }
+    })
   })
 }
 
@@ -131,7 +134,7 @@ data RangesView { base: Int, ranges: List<RangeView>?, unreachable: List<Unreach
 RangesView is Json { writes_null = true }
 
 fn show_ranges(_: SignedIn<Text>, request: Request, id: Str) -> RangesView {
-  shown = database.read(request, state => review.of(state, id))
-  (ranges, unreachable) = request.compute(() => shown.survey().views())
+  (shown, surveyed) = review.with_survey(request, id)
+  (ranges, unreachable) = surveyed.views()
   RangesView { base: shown.proposal.base, ranges, unreachable }
 }

@@ -76,6 +76,9 @@ fn Remainder.endings(
   edit search: Search,
   edit budget: Budget,
 ) -> Endings? {
+  claim terminates
+  decreases max_digits - from.place
+
   budget.spend(visit_steps + live_steps * from.live.size)
   if from.live.is_empty() { return @every_ending(from.place) }
   if from.live.any(index => @takers[index].free_from <= from.place) { return none }

@@ -1,10 +1,12 @@
 // What a reviewer needs to judge a proposal. Its page, its download and its JSON all show this.
 import error
+import server/http { Request }
 import ./impact { ChangeList }
 import ./proposal { Grounds, Proposal, Status }
 import ./routing { Rule }
-import ./state { State }
+import ./state { database, State }
 import ./survey { Survey }
+import ./turns
 
 // `is_kept` says that `list` was saved with the decision, and isn't for today's test numbers.
 pub data Review {
@@ -52,8 +54,16 @@ pub fn of(state: State, id: Str) -> Review {
   }
 }
 
-// This can take most of a second, so a route calls it in `request.compute`.
-pub fn Review.survey(self) -> Survey { survey.of(@base_rules, @proposal.rules, @list.changes) }
+// The survey isn't part of a Review, since it can take most of a second, and the list doesn't need
+// it.
+pub fn with_survey(request: Request, id: Str) -> (Review, Survey) {
+  turns.wait_for(() => {
+    shown = database.read(request, state => of(state, id))
+    surveyed =
+      request.compute(() => survey.of(shown.base_rules, shown.proposal.rules, shown.list.changes))
+    (shown, surveyed)
+  })
+}
 
 // A reviewer never approves a change that they weren't shown. Whatever has happened since they read
 // a list, if an approval with its grounds passes, then the list had just what the approval changes.

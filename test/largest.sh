@@ -4,15 +4,6 @@
 set -e
 . "$(dirname "$0")/support/desk.sh"
 
-mail_to() { grep -A5 "to \"$1@example.com\"" log | grep -o "$2" >mailed; }
-
-join() {
-  call owner /api/people --json "{\"email\":\"$1@example.com\",\"role\":\"$2\"}"
-  eventually mail_to "$1" 'code=[0-9a-z]*'
-  call "$1" /password -d "$(cat mailed)&password=a long password"
-  call "$1" /login -d "email=$1@example.com&password=a long password"
-}
-
 # Takes a base and a trunk. After revision 0, it begins by removing every rule, last first.
 propose() {
   awk -v base="$1" -v trunk="$2" 'BEGIN {
@@ -60,6 +51,15 @@ call rex "/proposals/$id/changes.csv"
 expect_count 10000 'trunk second.*trunk third'
 call rex "/api/proposals/$id"
 expect_count 10000 '"after"'
+call rex "/api/proposals/$id/ranges"
+expect_count 1 '"tested":10000'
+expect_count 998 '"is_new":false'
+call rex "/proposals/$id/ranges.csv"
+expect_count 2 'trunk second.*trunk third'
+sed 's/"title":"Use third",//' body >preview
+call ada /api/previews --json @preview
+expect_count 10000 '"label"'
+expect_count 1 '"tested":10000'
 approve "$id" 2
 
 # A rejection goes through while the test numbers are changing, and keeps those of one moment.

@@ -35,6 +35,9 @@ expect_count 1 '1 of 2 test numbers'
 expect_count 1 '<th scope="row"><code>411<'
 expect_count 1 "The list at the time of the decision wasn't kept. This one uses today's test numbers."
 expect_count 0 'as it stood'
+expect_count 1 'Ranges that would change: 1. With no test number: 0.'
+call rex "/api/proposals/$older/ranges"
+expect_count 1 '"pattern":"N11","is_whole":true,"count":"8","example":"211","tested":1'
 
 # A new decision keeps its list, which here is all 10,000 test numbers.
 printf '{"numbers":[%s]}' "$(seq -f '{"number":"%.0f"}' -s, 10001 19998)" >body

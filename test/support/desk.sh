@@ -32,6 +32,15 @@ call() {
     -w "%{http_code} %{time_total}s %{size_download} bytes $path\n" "$URL$path" "$@"
 }
 
+mail_to() { grep -A5 "to \"$1@example.com\"" log | grep -o "$2" >mailed; }
+
+join() {
+  call owner /api/people --json "{\"email\":\"$1@example.com\",\"role\":\"$2\"}"
+  eventually mail_to "$1" 'code=[0-9a-z]*'
+  call "$1" /password -d "$(cat mailed)&password=a long password"
+  call "$1" /login -d "email=$1@example.com&password=a long password"
+}
+
 expect_count() { [ "$(grep -o "$2" reply | wc -l)" -eq "$1" ] || { echo "expected $1 of $2" >&2; false; }; }
 
 trap 'kill -9 $server 2>/dev/null || true' EXIT

@@ -1,0 +1,11 @@
+// Requests that work out ranges take turns, so that a crowd of them can't fill the memory, or hold
+// up a decision, whose list needs one of the same helper threads.
+import cores
+import error
+import server/slots
+
+// Read the list inside `work` too, since that can take as long as the ranges.
+pub fn wait_for<R>(work: fn() -> R fails error.Error) -> R {
+  at_once = max(cores.count() - 1, 2)
+  slots.run_when_free("ranges", () => at_once, 20s, work) else fail error.unavailable(code: "busy")
+}
