@@ -8,10 +8,11 @@ import ./review
 import ./routing { Route }
 import ./state { database }
 import ./survey { TestedRange }
+import ./turns
 
 pub fn add_routes(edit router: http.Router<Text>) {
   router.read("GET /proposals/:id/changes.csv", download)
-  router.read("GET /proposals/:id/ranges.csv", download_ranges)
+  router.with(turns.options, slow => slow.read("GET /proposals/:id/ranges.csv", download_ranges))
 }
 
 const route_columns: List<Text> = [

@@ -13,8 +13,11 @@ import ./routing { Name, Route, Rule }
 import ./state { database }
 import ./survey { Survey }
 import ./survey_section
+import ./turns
 
-pub fn add_routes(edit router: http.Router<Text>) { router.read("GET /proposals/:id", show) }
+pub fn add_routes(edit router: http.Router<Text>) {
+  router.with(turns.options, slow => slow.read("GET /proposals/:id", show))
+}
 
 fn show(caller: SignedIn<Text>, request: Request, id: Str) -> Response {
   (shown, surveyed) = review.with_survey(request, id)

@@ -19,11 +19,11 @@ import ./turns
 pub fn add_routes(edit router: http.Router<Text>) {
   router.with(http.Options { max_body: 2_000_000 }, group => {
     group.write("POST /api/proposals", propose)
-    group.read("POST /api/previews", preview)
+    group.with(turns.options, slow => slow.read("POST /api/previews", preview))
   })
 
   router.read("GET /api/proposals/:id", show)
-  router.read("GET /api/proposals/:id/ranges", show_ranges)
+  router.with(turns.options, slow => slow.read("GET /api/proposals/:id/ranges", show_ranges))
 }
 
 data NewProposal is Json { title: Title, base: RevisionNumber, edits: Edits }

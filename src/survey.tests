@@ -1,9 +1,10 @@
-import server/scenarios { anonymous, kill, Reply, start, TestClient }
+import server/scenarios { anonymous, becomes_true, checkpoint, kill, Reply, start, TestClient }
 import ./scenes {
-  approve_as_read, changed_numbers, log_in, request_reevaluation, submit, with_server,
+  approve_as_read, changed_numbers, log_in, request_reevaluation, submit, try_preview, with_server,
 }
 import ./surveyed {
-  cover_services, national_first, open_with_plan, propose_plan, range_lines, rewrite_services,
+  cover_services, insertion, national_first, open_with_plan, propose_plan, range_lines,
+  rewrite_services,
 }
 
 with scenarios
@@ -71,5 +72,65 @@ test "ranges and unreachable rules are judged against the proposal's own base" {
     expect request_reevaluation(ada, rewriting).status() == 303
     expect ranges_of(rex, rewriting).body.trim()
       == `{"base":2,"ranges":[],"unreachable":[{"name":"services","is_new":false}]}`
+  })
+}
+
+fn exchanges(count: Size) -> Text {
+  to_extension = `"destination":{"extension":"200"}`
+  List
+    .filled_by(count, i => insertion("e{i}", "91NXX{960 + i}XXXX", to_extension, "emergency"))
+    .join(",")
+}
+
+// Reading a large reply's fields one at a time would parse it for each.
+fn occurrences(reply: Reply, text: Str) -> Int { reply.body.count(text) }
+
+test "a large ordinary plan is worked out, and giving up on one changes nothing else" {
+  set_time_limit(5m)
+  with_server(() => {
+    (ada, rex) = open_with_plan()
+    expect approve_as_read(rex, submit(ada, 1, cover_services)).status() == 303
+    to_carrier = `"strip":1,"destination":{"trunk":"carrier"}`
+    areas = List.filled_by(
+      800,
+      i => insertion("a{200 + i}", "91{200 + i}NXXXXXX", to_carrier, "national"),
+    )
+    by_area = submit(ada, 2, areas.join(","))
+    shown = ranges_of(rex, by_area)
+    expect shown.int_at("ranges.size") == 799
+    expect occurrences(shown, `"is_whole":true,"count":"8000000"`) == 799
+    expect occurrences(shown, `"tested":0`) == 798
+    expect shown.text_at("ranges.215.pattern") == "91415NXXXXXX"
+      and shown.int_at("ranges.215.tested") == 1
+    expect shown.json_at("unreachable")
+      == `[{"name":"services","is_new":false},{"name":"a900","is_new":true},{"name":"national","is_new":true}]`
+    expect approve_as_read(rex, by_area).status() == 303
+
+    twelve = ranges_of(rex, submit(ada, 3, exchanges(12)))
+    expect twelve.int_at("ranges.size") == 9_600
+      and twelve.text_at("ranges.0.pattern") == "91200960XXXX"
+    expect occurrences(twelve, `"is_whole":true,"count":"10000"`) == 9_600
+
+    expect ada.post("/api/test-numbers", `{"numbers":[{"number":"914159720000"}]}`).status() == 204
+    previewed = try_preview(ada, 3, exchanges(13))
+    expect previewed.status() == 200 and previewed.text_at("changes.0.number") == "914159720000"
+    expect previewed.json_at("ranges") == "null" and previewed.json_at("unreachable") == "null"
+
+    since = checkpoint()
+    thirteen = submit(ada, 3, exchanges(13))
+    expect becomes_true(
+      15m,
+      () => since.outgoing_calls("MAIL rex").any(mail => mail.contains(thirteen)),
+    )
+    expect ranges_of(rex, thirteen).body.trim() == `{"base":3,"ranges":null,"unreachable":null}`
+    sheet = rex.get("/proposals/{thirteen}/ranges.csv")
+    expect sheet.status() == 409 and sheet.contains("More than 10,000 ranges would change.")
+    page = rex.get("/proposals/{thirteen}").body
+    expect page.contains(
+      "The ranges couldn't be worked out. Numbers that aren't listed may change too."
+    )
+    expect page.contains("1 of 4 test numbers") and page.contains("<code>914159720000</code>")
+    expect not page.contains("Ranges that would change") and not page.contains("unreachable")
+    expect approve_as_read(rex, thirteen).status() == 303
   })
 }
