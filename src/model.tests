@@ -1,9 +1,10 @@
 // Runs generated histories on the server, and on a plain model that's written from SPEC.md and
 // NOTES.md and shares no code with it. The proofs stop at `review.of`, so this is what checks that
-// the page, the CSV and the JSON each show the right list.
+// the page, the CSV and the JSON each show the right list, and that the ranges follow it.
 import csv
 import server/scenarios { TestClient, kill, start }
 import ./scenes { join, request_reevaluation, seen_by, try_submit, with_server }
+import ./surveyed { range_lines }
 
 with scenarios
 
@@ -90,6 +91,42 @@ fn call(rules: [ModelRule], dialed: Dialed) -> Text {
   rule =
     rules.first_where(rule => rule.shape.matched.words().has(dialed.digits)) else return "unrouted"
   "trunk {rule.trunk.name} as {rule.prefix()}{dialed.digits}"
+}
+
+// No shape tells two numbers of a group apart, and none matches a number outside the groups.
+// They're in the order of their lowest numbers, and `sample` is the one that can be stored.
+table Group        | lowest: Str | count: Int | sample: Dialed? | shapes: [Shape] {
+  two_digits       | "00"        | 100        | :short          | [:any_two]
+  below_200        | "000"       | 200        | :abroad         | [:any_three, :low]
+  below_300        | "200"       | 100        | :branch         | [:national, :any_three, :low]
+  from_300_but_911 | "300"       | 699        | none            | [:national, :any_three]
+  just_911         | "911"       | 1          | :emergency      | [:exact, :national, :any_three]
+}
+
+fn rule_for(rules: [ModelRule], group: Group) -> ModelRule? {
+  rules.first_where(rule => group.shapes.has(rule.shape))
+}
+
+data ModelRange { example: Text, count: Int = 0, tested: Int = 0 }
+
+fn model_ranges(base: [ModelRule], proposed: [ModelRule], stored: [Dialed]) -> List<Text> {
+  var found = Map<Text, ModelRange>()
+  for group in Group.all {
+    (before, after) = (rule_for(base, group), rule_for(proposed, group))
+    if before?.trunk == after?.trunk and before?.is_prefixed == after?.is_prefixed { continue }
+    names = "{before?.name.name else "unrouted"} {after?.name.name else "unrouted"}"
+    edit range = found.get_or_insert(names, ModelRange { example: group.lowest })
+    range.count += group.count
+    range.tested += stored.count(dialed => some(dialed) == group.sample)
+  }
+
+  found.map((names, range) => "{range.count} {range.example} {names} {range.tested}")
+}
+
+fn unused(rules: [ModelRule]) -> List<RuleName> {
+  rules
+    .filter(rule => not Group.all.any(group => rule_for(rules, group) == some(rule)))
+    .map(rule => rule.name)
 }
 
 // `version` counts the times that they've changed.
@@ -223,6 +260,14 @@ fn Desk.compare(self, rex: TestClient) {
     expect json_lines(shown) == lines
     expect csv_lines(rex.get("/proposals/{proposal.id}/changes.csv").body) == lines
     expect shown.int_at("test_numbers_version") == stored.version
+
+    surveyed = rex.get("/api/proposals/{proposal.id}/ranges")
+    expect surveyed.int_at("base") == proposal.base
+    expect range_lines(surveyed).map(line => "{line.words().list()[2..].join(" ")}")
+      == model_ranges(base, proposed, stored.numbers)
+    unreachable = unused(proposed)
+      .map(name => "\{\"name\":\"{name.name}\",\"is_new\":{not unused(base).has(name)}}")
+    expect surveyed.json_at("unreachable") == "[{unreachable.join(",")}]"
 
     page = rex.get("/proposals/{proposal.id}").body
     count = stored.numbers.size
