@@ -58,7 +58,7 @@ pub fn route(rules: [Rule], number: Number) -> Route? {
   none
 }
 
-spec fn is_first_match(rules: [Rule], at: Int, number: Number) -> Bool {
+pub spec fn is_first_match(rules: [Rule], at: Int, number: Number) -> Bool {
   0 <= at < rules.size
     and rules[at].pattern.matches(number)
     and every earlier in 0..at { not rules[earlier].pattern.matches(number) }
