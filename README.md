@@ -3,7 +3,8 @@
 An HTTP service where administrators propose edits to a phone system's dial plan. Each proposal has
 a page that lists the stored test numbers whose destination or rewritten digits would change.
 Reviewers are mailed a link to it, can download the list, and approve or reject the proposal. An
-approved proposal becomes the next revision.
+approved proposal becomes the next revision. The page also has every range of numbers that would
+change, stored or not, and every rule that no call would reach.
 
 An open proposal's list follows today's test numbers. A decision fixes it: from then on the page, the
 CSV and the JSON give the list as it stood, with its count of test numbers and `test_numbers_version`.
@@ -148,6 +149,16 @@ Proved about patterns, plans and lists:
   between its base and its proposed rules. Each comes once, in order, with its label and its routes
   before and after. Writing that list as a page, CSV or JSON is only tested.
 
+Proved about ranges and unreachable rules, whenever the desk doesn't give up:
+- Every number that would change is in exactly one range, and no other number is in any. A range's
+  count is exactly how many numbers it has, and its example is one of them, with its own routes.
+- A range's `tested` is how many numbers of the list that's shown are in it.
+- The unreachable rules are, in order, just the proposed rules that no number would go by. `is_new`
+  is false just when the base's rule of that name was unreachable too.
+- A proposal's ranges and unreachable rules are for its own base and its own rules.
+- These are only tested: that an example is the lowest, a range's `pattern` and `is_whole`, the
+  ranges' order, when the desk gives up and how soon, and writing any of it as a page, CSV or JSON.
+
 Proved for every route, including any that's added later, and also checked at every write:
 - Only an administrator can make a proposal, in their own name. It's never removed, and keeps its
   title, author, date and edits.
@@ -179,6 +190,8 @@ Proved of today's routes and mail:
   in the same write. A notice is only mailed to someone who has just been found to be such a
   reviewer, while the proposal is open and has that base. That the notice leads back to the right
   person and proposal, the mail's text, and that it arrives are only tested.
+- A preview only reads the store, and sends no mail. That it's for administrators alone, and has what
+  the proposal would have, is only tested.
 - Every route needs a sign-in, apart from `/login`, `/forgot`, `/password` and `/healthz`. The routes
   under `/api/people` are for the server's staff, and never give anyone the owner's role. That only
   the owner counts as staff is only tested.
@@ -192,7 +205,8 @@ test numbers isn't proved, but is checked at every write.
 
 Only tested:
 - The whole desk against a plain model, over generated histories of proposals, decisions, test
-  numbers and crashes. It compares the current plan, and each list in its page, its CSV and its JSON.
+  numbers and crashes. It compares the current plan, each list in its page, its CSV and its JSON,
+  and the ranges' JSON.
 - Reading an older revision, looking up a number in one, and the front page.
 - Mail across outages and crashes, an approval across crashes, several decisions at once, and a
   decision while the test numbers or the base are changing.
@@ -202,6 +216,7 @@ Only tested:
   a refusal in words. The tests imitate a browser, and no real one has been tried.
 - That no reply to a stranger, or to someone who is shut out, depends on the plan, the proposals or
   the test numbers.
-- The largest sizes, in test/largest.sh, and data from an older build, in test/older_data.sh.
+- The largest sizes, in test/largest.sh, plans that are too intricate, with ten requests at once, in
+  test/intricate.sh, and data from an older build, in test/older_data.sh.
 
 `SMTP_LOGIN` has been tried by hand against a small local relay with STARTTLS, but not a hosted one.

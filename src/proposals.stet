@@ -2,6 +2,8 @@
 import error
 import json { Json }
 import server/http { Created, Reply, Request, Response, SignedIn }
+import server/mail
+import server/saved_state
 import server/verbs { Verbs }
 import ./access
 import ./digits { Number }
@@ -75,6 +77,10 @@ data Preview {
 Preview is Json { writes_null = true }
 
 fn preview(caller: SignedIn<Text>, request: Request, new: NewPreview) -> Preview {
+  // It only reads the store, so it can't save anything or queue a mail. Nor can it send one.
+  claim never uses saved_state.Store except [saved_state.Database.read]
+  claim never uses mail.Transport
+
   access.permit_role(caller.role, :preview)
   turns.wait_for(() => {
     ((base_rules, rules), numbers) = database.read(

@@ -57,6 +57,11 @@ pub fn of(state: State, id: Str) -> Review {
 // The survey isn't part of a Review, since it can take most of a second, and the list doesn't need
 // it.
 pub fn with_survey(request: Request, id: Str) -> (Review, Survey) {
+  // The survey is of this proposal's own two plans, and of the list that's shown with it.
+  claim if succeeds and result.1 is :worked_out(found) {
+    found.are_for(result.0.base_rules, result.0.proposal.rules, result.0.list.changes)
+  }
+
   turns.wait_for(() => {
     shown = database.read(request, state => of(state, id))
     surveyed =
