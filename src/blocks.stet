@@ -123,11 +123,7 @@ pub fn count(masks: [Mask]) -> i128 {
   claim result == combinations(masks)
 
   var product: i128 = 1
-  for place, mask in reverse masks {
-    invariant product == combinations(masks[place..])
-
-    product *= mask.count_ones()
-  }
+  for mask in reverse masks { product *= mask.count_ones() }
 
   product
 }

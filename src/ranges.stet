@@ -168,8 +168,6 @@ fn same_calls(first: Rule, second: Rule, length: blocks.Length) -> Block? {
     }
   }
 
-  proof every_same_digits(first, second)
-  proof every_same_digits(second, first)
   if first.destination != second.destination { return none }
   less = if first.strip <= second.strip { first } else { second }
   more = if first.strip <= second.strip { second } else { first }
@@ -258,15 +256,6 @@ spec fn Plans.is_sound(self) -> Bool {
     and are_rivals(@proposed.last_rival, @proposed.blocks, @base.blocks)
 }
 
-proof fn name_tells_position(rules: [Rule], number: Number, other: Number) {
-  require is_plan(rules)
-  claim (route(rules, number)?.rule == route(rules, other)?.rule)
-    == (position(rules, number) == position(rules, other))
-
-  prove route(rules, number)?.rule == rules.get(position(rules, number))?.name
-  prove route(rules, other)?.rule == rules.get(position(rules, other))?.name
-}
-
 proof fn names_tell_positions(
   range: Range,
   base: [Rule],
@@ -281,33 +270,5 @@ proof fn names_tell_positions(
     every number: Number {
       range.has(base, proposed, number) == changes_between(base, proposed, before, after, number)
     }
-  }
-
-  if is_plan(base) and is_plan(proposed) {
-    prove every number: Number {
-      range.has(base, proposed, number) == changes_between(base, proposed, before, after, number)
-    } by {
-      name_tells_position(base, number, range.example)
-      name_tells_position(proposed, number, range.example)
-    }
-  }
-}
-
-proof fn same_digits(less: [u8], more: [u8], from: Int, to: Int, number: [u8]) {
-  require 0 <= from <= to <= number.size
-  claim (less + number[from..] == more + number[to..]) == (more == less + number[from..to])
-
-  prove less + number[from..] == (less + number[from..to]) + number[to..]
-}
-
-proof fn every_same_digits(less: Rule, more: Rule) {
-  claim every number: Number {
-    if less.strip <= more.strip <= number.size {
-      (less.prepend.bytes + number.bytes[less.strip..]
-          == more.prepend.bytes + number.bytes[more.strip..])
-        == (more.prepend.bytes == less.prepend.bytes + number.bytes[less.strip..more.strip])
-    }
-  } by {
-    same_digits(less.prepend.bytes, more.prepend.bytes, less.strip, more.strip, number.bytes)
   }
 }

@@ -66,10 +66,4 @@ proof fn is_reached_by_blocks(rules: [Rule], plan: [Block]) {
   claim every at in 0..rules.size {
     is_reached(rules, at) == any number: Number { is_first_block(plan, at, number) }
   }
-
-  prove every at in 0..rules.size {
-    every number: Number {
-      is_first_block(plan, at, number) == routing.is_first_match(rules, at, number)
-    }
-  }
 }

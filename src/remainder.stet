@@ -107,7 +107,6 @@ fn Remainder.search(self, goal: Goal, edit budget: Budget) -> Endings? {
 
   var search = Search { goal }
   start = Position { place: 0, live: List.filled_by(@takers.size, index => u16(index)) }
-  prove every at in 0..@takers.size { start.live[at] == at }
   proof ways_are_counts(self, [], start.live, 10)
   @endings(start, edit search, edit budget)
 }
@@ -195,7 +194,6 @@ fn Remainder.choose(self, from: Position, digit: Digit) -> (Position, Mask) {
 
   var live = List<u16>(), alike = Mask.max_value()
   for at, index in from.live {
-    invariant allows(alike, digit) and @are_takers(live)
     invariant every same in 0..10 {
       if allows(alike, same) { live == @narrowed(from.place, from.live[..at], same) }
     }
@@ -338,8 +336,6 @@ proof fn all_left_by_digit(left: Remainder, place: Place, live: [u16], digit: Di
       allows(left.block.masks[place], digit)
         and left.is_left(place + 1, left.narrowed(place, live, digit), number.bytes)
     }
-  } by {
-    left_by_digit(left, place, live, digit, number.bytes, number.bytes)
   }
 }
 
@@ -362,7 +358,7 @@ spec fn digits_below(mask: Mask, limit: Int) -> Int {
 
 proof fn ten_bits(mask: Mask) {
   require mask < 1 << 10
-  claim digits_below(mask, 10) == mask.count_ones() by { unfold digits_below(mask, 10) 11 }
+  claim digits_below(mask, 10) == mask.count_ones()
 }
 
 proof fn same_ways_for_each_digit(left: Remainder, place: Place, limit: Int) {
@@ -388,8 +384,6 @@ proof fn none_get_past(left: Remainder, place: Place, live: [u16]) {
     } by {
       none_get_past(left, place + 1, left.narrowed(place, live, digit))
     }
-
-    prove every limit in 0..=10 { left.ways_below(place, live, limit) == 0 }
   }
 }
 
@@ -423,14 +417,8 @@ proof fn ways_are_counts(left: Remainder, prefix: [u8], live: [u16], limit: Int)
     ways_are_counts(left, prefix, live, limit - 1)
     ways_are_counts(left, prefix + [u8('0' + limit - 1)], left.narrowed(place, live, limit - 1), 10)
   } else if place == left.block.length {
-    prove every taker in left.takers {
-      taker.block.has(prefix) == allows_prefix(taker.block, prefix)
-    }
-
     prove if live.first() is some(index) {
       live.has(index) and left.takers[index].block.has(prefix)
     }
-
-    prove left.has(prefix) == (allows_prefix(left.block, prefix) and live.is_empty())
   }
 }
