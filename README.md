@@ -91,14 +91,15 @@ A rule of the proposed plan is `unreachable` if earlier rules take all its numbe
 the proposal's own base, whether it's open or decided.
 
 The desk gives up if there are over 10,000 ranges, or if the patterns overlap too intricately. That's
-when the two plans need over 500 million steps, or one range or rule needs over 20 MB of notes. Both
+when the two plans need over 500 million steps, or one range or rule needs over 20 MB of memory. Both
 are counted and not timed, so they depend only on the plans. The steps take about half a second. Adding
 12 exchanges across 800 area codes, for 9,600 ranges, takes 21 million, while some plans of a few
 dozen long rules that are mostly `X` take too many. `ranges` and `unreachable` are then null, the
 ranges' CSV gets 409, and the page says so. The list and the decision work as usual.
 
 Requests that work out ranges take turns, one fewer at a time than there are cores but at least two,
-so that decisions don't wait for them. One that has waited 20 seconds for its turn gets 503.
+so that decisions don't wait for them. One that has waited 20 seconds for its turn gets 503. Alone,
+the largest page, with 10,000 ranges and 10,000 changed test numbers, takes about a second and is 17 MB.
 
 ## Routes
 
@@ -155,7 +156,7 @@ Proved about ranges and unreachable rules, whenever the desk doesn't give up:
 - A range's `tested` is how many numbers of the list that's shown are in it.
 - The unreachable rules are, in order, just the proposed rules that no number would go by. `is_new`
   is false just when the base's rule of that name was unreachable too.
-- A proposal's ranges and unreachable rules are for its own base and its own rules.
+- A proposal's ranges and unreachable rules are for the same two plans as its list.
 - These are only tested: that an example is the lowest, a range's `pattern` and `is_whole`, the
   ranges' order, when the desk gives up and how soon, and writing any of it as a page, CSV or JSON.
 

@@ -110,6 +110,7 @@ fn Plans.changed_between(self, before: Size, after: Size, edit budget: Budget) -
     }
   }
 
+  // These tie a position in a plan to its blocks, and to the route that the list would show.
   prove every number: Number {
     (position(base, number) == before) == is_first(@base.blocks, before, number)
       and (position(proposed, number) == after) == is_first(@proposed.blocks, after, number)

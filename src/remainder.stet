@@ -137,6 +137,7 @@ fn Remainder.endings(
 
   if search.known.get(from) is some(known) { return known }
 
+  // `after` is the answer for the last digit that was followed, and for all the digits in `alike`.
   var total: Endings? = none, after: Endings? = none, alike: Mask = 0
   for digit in 0..10 {
     invariant search.goal == old search.goal and @knows_rightly(search)
@@ -270,6 +271,7 @@ spec fn Remainder.is_left(self, place: Place, live: [u16], number: [u8]) -> Bool
   }
 }
 
+// How many endings a position has, with none of the search's shortcuts.
 spec fn Remainder.ways(self, place: Place, live: [u16]) -> Int {
   decreases (max_digits - place, 11)
 
@@ -339,6 +341,7 @@ proof fn all_left_by_digit(left: Remainder, place: Place, live: [u16], digit: Di
   }
 }
 
+// With no taker live, every combination of the remaining digits is an ending.
 proof fn all_get_past(left: Remainder, place: Place) {
   require place <= left.block.length
   claim left.ways(place, []) == blocks.combinations(left.block.masks[place..left.block.length])
@@ -369,6 +372,7 @@ proof fn same_ways_for_each_digit(left: Remainder, place: Place, limit: Int) {
   if limit > 0 { same_ways_for_each_digit(left, place, limit - 1) }
 }
 
+// A live taker that allows all the remaining digits leaves no ending.
 proof fn none_get_past(left: Remainder, place: Place, live: [u16]) {
   require place <= left.block.length and left.are_takers(live)
   require any index in live { left.takers[index].free_from <= place }
