@@ -1,6 +1,5 @@
 // What's left of a block of numbers once other blocks have taken theirs. There can be 10^32, so
 // they're counted a place at a time, and never listed.
-import arrays
 import ./blocks { admits, allows, Block, Digit, Mask, only, Place }
 import ./budget { Budget, GaveUp }
 import ./digits { max_digits, Number }
@@ -216,11 +215,9 @@ fn Remainder.every_ending(self, place: Place) -> Endings {
   claim result.count == @ways(place, []) and @block.has_from(place, result.lowest[..@block.length])
 
   proof all_get_past(self, place)
-  Endings {
-    count: blocks.count(@block.masks[place..@block.length]),
-    lowest: arrays.map(@block.masks, mask => u8('0' + mask.trailing_zeros())),
-    masks: @block.masks,
-  }
+  var lowest = [u8(0); max_digits]
+  for i in 0..max_digits { lowest[i] = u8('0' + @block.masks[i].trailing_zeros()) }
+  Endings { count: blocks.count(@block.masks[place..@block.length]), lowest, masks: @block.masks }
 }
 
 // Adds the endings that have `digit` at `place`, and go on as in `more`, to those of lower digits.
