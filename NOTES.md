@@ -1,7 +1,10 @@
 # Notes
 
 ## Open questions about the spec
-None.
+- Should re-evaluating a proposal that restores a revision write new edits for it? The ticket doesn't
+  say, and rule 5 says that a proposal keeps its edits. So it keeps them, and re-evaluating is refused
+  unless they still give just that revision's rules (rule 14). Usually they won't, and an
+  administrator has to propose the same `restore` again, on the current revision.
 
 ## Rules that must always hold
 1. A number goes where the first rule that matches it says, and is unrouted if none does. A pattern
@@ -24,6 +27,9 @@ None.
 12. A preview changes nothing, and mails nobody.
 13. Whether the desk gives up depends only on the two plans. Giving up never stops a proposal, a
     decision, a mail or the list.
+14. When a proposal that restores a revision is approved, the new revision has exactly that
+    revision's rules, in the same order.
+15. Any earlier revision that differs from the base can be proposed, however large the two plans are.
 
 ## Other rules
 - One reviewer is enough to approve. Administrators don't review, and reviewers don't propose.
@@ -31,6 +37,12 @@ None.
   page shows who did.
 - Edits refer to rules by name, even if another rule has since taken that name. Re-evaluating makes
   the same edits to the current revision, and is refused if one of them no longer applies.
+- Re-evaluating a proposal that restores a revision also gets 409 if its edits would now give other
+  rules, or if the current revision already has that revision's rules.
+- When restoring, two rules are alike only if every field is, and a pattern is compared as it was
+  written, so `N` isn't `[2-9]`. A rule that differs is removed and inserted again. If the alike rules
+  are in different orders, more of them may be moved than is needed.
+- A `restore` or an `edits` that's null counts as left out.
 - A rule strips, and then prepends.
 - Every proposal keeps its whole plan in memory for good, even if it's rejected. With 512 MB, about
   1,000 proposals of 1,000 rules fill the desk, which refuses new ones until it's given more memory.
