@@ -83,6 +83,21 @@ fn reevaluate(caller: SignedIn<Text>, request: Request, id: Str) -> Response {
         )
       }
 
+      // A proposal keeps its edits, and on another base they may not lead back to its revision.
+      if proposal.restore is some(revision) {
+        if state.rules_at(revision) == some(base_rules) {
+          fail error.conflict(
+            "Revision {current} already has revision {revision}'s rules, so there's nothing to undo."
+          )
+        }
+
+        if state.rules_at(revision) != some(proposal.rules) {
+          fail error.conflict(
+            "These edits no longer restore revision {revision}. Propose restoring it again, on revision {current}."
+          )
+        }
+      }
+
       proposal.base = current
       notices.queue(edit tx, id, proposal)
       state.proposals.put(id, proposal)

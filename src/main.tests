@@ -6,12 +6,12 @@ import server/scenarios { anonymous, Reply, TestClient, wait }
 import server/two_worlds
 import ./scenes {
   approve_as_read, change_standing, first_edits, id_of, join, log_in, request_reevaluation, submit,
-  try_log_in, try_preview, with_server,
+  try_log_in, try_preview, try_restore, with_server,
 }
 
 with scenarios
 
-// Takes a proposal through each of its states, and leaves one open. The two teams share a desk, so
+// Takes a proposal through each of its states, and leaves two open. The two teams share a desk, so
 // each is rightly mailed the other's titles. A title with `name` in it would be taken for a leak.
 fn set_up_team(name: Str) -> Customer {
   owner = log_in("owner")
@@ -33,6 +33,9 @@ fn set_up_team(name: Str) -> Customer {
 
   reordered = first_edits + `,{"op":"move","name":"office","before":"emergency"}`
   expect try_preview(administrator, 0, reordered).status() == 200
+  going_back = "\{\"base\":{revision + 1},\"restore\":{revision}}"
+  expect administrator.post("/api/previews", going_back).status() == 200
+  expect try_restore(administrator, revision + 1, revision).status() == 201
 
   shut_out = `{"role":"reviewer","is_active":false}`
   Customer {

@@ -19,7 +19,8 @@ fn is_title(text: Str) -> Bool {
 pub type Edits = List<Edit> where 1 <= it.size <= 2 * edits.max_rules, "must have 1 to 2,000 edits"
 
 // `rules` is the plan that `edits` make of revision `base`. It's saved, so that what's reviewed and
-// what's approved are the same value. `author` is a member's id.
+// what's approved are the same value. `author` is a member's id. `restore` is the earlier revision
+// that it goes back to, if the desk wrote its edits.
 pub data Proposal {
   title: Title,
   author: Text,
@@ -28,6 +29,7 @@ pub data Proposal {
   base: RevisionNumber,
   rules: List<Rule>,
   decision: Decision? = none,
+  restore: RevisionNumber? = none,
 }
 
 pub type Verdict = approved | rejected

@@ -17,6 +17,7 @@ import ./routing { Route, Rule }
 import ./state { database, State }
 import ./survey { RangeView }
 import ./turns
+import ./undo
 
 pub fn add_routes(edit router: http.Router<Text>) {
   router.with(http.Options { max_body: 2_000_000 }, group => {
@@ -28,7 +29,14 @@ pub fn add_routes(edit router: http.Router<Text>) {
   router.with(turns.options, slow => slow.read("GET /api/proposals/:id/ranges", show_ranges))
 }
 
-data NewProposal is Json { title: Title, base: RevisionNumber, edits: Edits }
+// This and a preview have either `edits` or `restore`.
+data NewProposal is Json {
+  title: Title,
+  base: RevisionNumber,
+  edits: Edits? = none,
+  restore: RevisionNumber? = none,
+}
+
 data Proposed is Json { id: Text }
 
 fn propose(caller: SignedIn<Text>, request: Request, new: NewProposal) -> Response {
@@ -39,14 +47,15 @@ fn propose(caller: SignedIn<Text>, request: Request, new: NewProposal) -> Respon
     }
 
     access.permit(tx, :propose)
-    (_, rules) = plans_for(state, new.base, new.edits)
+    draft = Draft.of(state, new.base, new.edits, new.restore)
     proposal = Proposal {
       title: new.title,
       author: tx.user_id,
       created_at: tx.now,
-      edits: new.edits,
+      edits: draft.edits,
       base: new.base,
-      rules,
+      rules: draft.rules,
+      restore: new.restore,
     }
 
     id = tx.new_id()
@@ -56,17 +65,45 @@ fn propose(caller: SignedIn<Text>, request: Request, new: NewProposal) -> Respon
   })
 }
 
-// Returns the base's rules, and what the edits make of them.
-fn plans_for(state: State, base: RevisionNumber, wanted: Edits) -> (List<Rule>, List<Rule>) {
+// `rules` is what `edits` make of `base_rules`.
+data Draft { base_rules: List<Rule>, edits: Edits, rules: List<Rule> }
+
+fn Draft.of(state: State, base: RevisionNumber, sent: Edits?, restore: RevisionNumber?) -> Draft {
   base_rules = error.check_field("base", state.rules_at(base), "isn't a revision")
+  if restore is some(revision) {
+    if sent is not none {
+      fail error.bad_request("give either edits or restore, and not both")
+    }
+
+    earlier = if revision < base { state.rules_at(revision) } else { none }
+    target = error.check_field("restore", earlier, "isn't a revision earlier than the base")
+    return Draft.going_back(base_rules, target)
+  }
+
+  wanted = error.check_field("edits", sent, "is needed, unless restore is given")
   rules = edits.apply(base_rules, wanted) catch misfit {
     fail error.bad_request("edits[{misfit.index}]: {misfit.problem.explanation}", code: "bad_edit")
   }
 
-  (base_rules, rules)
+  Draft { base_rules, edits: wanted, rules }
 }
 
-data NewPreview is Json { base: RevisionNumber, edits: Edits }
+fn Draft.going_back(base_rules: List<Rule>, target: List<Rule>) -> Draft {
+  if target == base_rules {
+    fail error.bad_request("restore: the base has the same rules, so there's nothing to undo")
+  }
+
+  written = undo.edits_between(base_rules, target)
+  rules = edits.apply(base_rules, written) catch _ { panic("the desk's own edits apply") }
+  if rules != target { panic("the desk's own edits make the target") }
+  Draft { base_rules, edits: written, rules }
+}
+
+data NewPreview is Json {
+  base: RevisionNumber,
+  edits: Edits? = none,
+  restore: RevisionNumber? = none,
+}
 
 data Preview {
   changes: List<ChangeView>,
@@ -83,9 +120,9 @@ fn preview(caller: SignedIn<Text>, request: Request, new: NewPreview) -> Preview
 
   access.permit_role(caller.role, :preview)
   turns.wait_for(() => {
-    ((base_rules, rules), numbers) = database.read(
+    (Draft { base_rules, rules, .. }, numbers) = database.read(
       request,
-      state => (plans_for(state, new.base, new.edits), state.all_test_numbers()),
+      state => (Draft.of(state, new.base, new.edits, new.restore), state.all_test_numbers()),
     )
 
     request.compute(() => {
@@ -96,16 +133,19 @@ fn preview(caller: SignedIn<Text>, request: Request, new: NewPreview) -> Preview
   })
 }
 
-data ProposalView is Json {
+data ProposalView {
   id: Text,
   title: Text,
   status: Status,
   base: Int,
+  restore: Int?,
   test_numbers_version: Int,
   edits: List<Edit>,
   rules: List<Rule>,
   changes: List<ChangeView>,
 }
+
+ProposalView is Json { writes_null = true }
 
 // A null route means that the number is unrouted.
 data ChangeView { number: Number, label: Label, before: Route?, after: Route? }
@@ -128,6 +168,7 @@ fn show(_: SignedIn<Text>, request: Request, id: Str) -> ProposalView {
       title: found.proposal.title,
       status: found.status,
       base: found.proposal.base,
+      restore: found.proposal.restore,
       test_numbers_version: found.list.test_numbers_version,
       edits: found.proposal.edits,
       rules: found.proposal.rules,

@@ -103,6 +103,11 @@ pub fn try_preview(by: TestClient, base: Int, edits: Str) -> Reply {
   by.post("/api/previews", "\{\"base\":{base},\"edits\":[{edits}]}")
 }
 
+pub fn try_restore(by: TestClient, base: Int, revision: Int, title: Str = "Go back") -> Reply {
+  body = json.object().put("title", title).put("base", base).put("restore", revision).finish()
+  by.post("/api/proposals", body)
+}
+
 // Returns the new proposal's id.
 pub fn submit(by: TestClient, base: Int, edits: Str, title: Str = "Tidy up") -> Text {
   try_submit(by, base, edits, title).text_at("id")

@@ -154,6 +154,11 @@ fn State.is_evaluated(self, proposal: Proposal) -> Bool {
   (edits.apply(base_rules, proposal.edits) catch _ { return false }) == proposal.rules
 }
 
+fn State.restores_what_it_says(self, proposal: Proposal) -> Bool {
+  revision = proposal.restore else return true
+  revision < proposal.base and @rules_at(revision) == some(proposal.rules)
+}
+
 pub State is saved_state.Stored {
   keeps_members = true
   keeps_jobs = true
@@ -183,7 +188,7 @@ pub State is saved_state.Stored {
     proved require kept_authorship
 
     kept_proposals = tx.keeps_rule(
-      "a proposal is never removed, and keeps its title, author, date and edits",
+      "a proposal is never removed, and keeps its title, author, date, edits and `restore`",
       proposals.all_changes(before.proposals, (_, earlier, later) => {
         first = earlier else return true
         changed = later else return false
@@ -191,6 +196,7 @@ pub State is saved_state.Stored {
           and changed.author == first.author
           and changed.created_at == first.created_at
           and changed.edits == first.edits
+          and changed.restore == first.restore
       }),
     )
     proved require kept_proposals
@@ -217,6 +223,15 @@ pub State is saved_state.Stored {
       }),
     )
     proved require kept_plans
+
+    kept_restorations = tx.keeps_rule(
+      "a proposal that restores an earlier revision has exactly that revision's rules",
+      proposals.all_changes(before.proposals, (_, earlier, later) => {
+        changed = later else return true
+        earlier?.base == some(changed.base) or before.restores_what_it_says(changed)
+      }),
+    )
+    proved require kept_restorations
 
     kept_deciders = tx.keeps_rule(
       "a decision is made on a stored proposal by a reviewer, and says who and when",

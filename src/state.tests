@@ -2,7 +2,7 @@
 // would notice if a rule were weakened or removed.
 import clock
 import server/members
-import ./edits
+import ./edits { Edit }
 import ./proposal { Decision, Verdict }
 import ./samples
 
@@ -181,6 +181,7 @@ test "an open proposal isn't rewritten or removed" {
     Proposal { ..open, created_at: Moment.epoch() + 1s },
     Proposal { ..open, edits: open.edits + [:move(edits.Move { name: "emergency" })] },
     Proposal { ..open, rules: [] },
+    Proposal { ..open, restore: 0 },
   )
 
   expect not is_allowed(with_proposal(open), role, after => after.proposals.put("p", rewritten))
@@ -271,6 +272,42 @@ test "a new proposal's rules are what its edits make of a revision" {
     :administrator,
     after => after.proposals.put("q", proposal),
   ) == (proposal == honest)
+}
+
+fn removing_second_fax() -> Proposal {
+  Proposal {
+    ..proposal_by(rex_id(), 2),
+    edits: [:remove(edits.Removal { name: "fax-2" })],
+    rules: [fax(1)],
+  }
+}
+
+test "a proposal only says that it restores a revision if it has that revision's rules" {
+  proposal = Proposal { ..removing_second_fax(), restore: each(0..4) }
+  expect is_allowed(
+    two_revisions_later(),
+    :administrator,
+    after => after.proposals.put("q", proposal),
+  ) == (proposal.restore == some(1))
+}
+
+test "a re-evaluation can't give a restoring proposal other rules" {
+  var state = two_revisions_later()
+  removal = Edit.remove(edits.Removal { name: "fax-1" })
+  restore = each(none, some(RevisionNumber(0)))
+  state.proposals.put("q", Proposal {
+    ..proposal_by("ada", 1),
+    edits: [removal],
+    rules: [],
+    restore,
+  })
+
+  expect is_allowed(state, :administrator, after => {
+    _ = after.proposals.update("q", proposal => {
+      proposal.base = 2
+      proposal.rules = [fax(2)]
+    })
+  }) == (restore is none)
 }
 
 test "a role that was taken away during a request allows nothing" {
