@@ -32,6 +32,7 @@ fn render(shown: Review, surveyed: Survey, caller: SignedIn<Text>, people: Membe
     <p>Proposed by {layout.person(people, shown.proposal.author)} on {layout.date(shown.proposal.created_at)},
     and judged against revision {shown.proposal.base}.</p>
     {status_section(shown, people)}
+    {restore_note(shown)}
     <h2>Test numbers that would change</h2>
     {list_note(shown)}
     {changes_section(shown)}
@@ -101,6 +102,11 @@ fn actions(shown: Review, caller: SignedIn<Text>) -> Html {
   }
 
   forms
+}
+
+fn restore_note(shown: Review) -> Html {
+  revision = shown.proposal.restore else return ""
+  "<p>Restores revision {revision}.</p>"
 }
 
 fn list_note(shown: Review) -> Html {

@@ -79,6 +79,9 @@ test "a restoring proposal is mailed, listed and approved like any other" {
     expect change_lines(shown)
       == [`919005550100: {"trunk":"pstn"} 19005550100 to {"extension":"100"} 919005550100`]
 
+    (above_list, _) = rex.get("/proposals/{id}").body.cut_text("Test numbers that would change")
+    expect above_list.contains("<p>Restores revision 1.</p>")
+
     surveyed = rex.get("/api/proposals/{id}/ranges")
     expect range_lines(surveyed) == ["91900NXXXXXX true 8000000 919002000000 national premium 1"]
     expect surveyed.json_at("unreachable") == "[]"
@@ -88,8 +91,10 @@ test "a restoring proposal is mailed, listed and approved like any other" {
     start([])
     expect rules_at(rex, 3) == first and rules_at(rex, 1) == first and rules_at(rex, 2) == second
     expect rex.get("/api/proposals/{id}").int_at("restore") == 1
+    expect rex.get("/proposals/{id}").contains("Restores revision 1.")
     ordinary = rex.get("/api/revisions/2").text_at("proposal")
     expect rex.get("/api/proposals/{ordinary}").json_at("restore") == "null"
+    expect not rex.get("/proposals/{ordinary}").contains("Restores")
   })
 }
 
@@ -172,6 +177,7 @@ test "the empty plan of revision 0 can be restored" {
     id = try_restore(ada, 4, 0).text_at("id")
     shown = rex.get("/api/proposals/{id}")
     expect shown.json_at("rules") == "[]" and shown.int_at("restore") == 0
+    expect rex.get("/proposals/{id}").contains("Restores revision 0.")
     expect changed_numbers(rex, id) == ["911", "914152345678", "919005550100"]
     expect change_lines(shown).all(line => line.ends_with(" to unrouted"))
     expect approve_as_read(rex, id).status() == 303 and rules_at(rex, 5) == "[]"

@@ -57,5 +57,16 @@ for _ in before after; do
   crash_and_start
 done
 
+# An older proposal restores nothing, and its revision can be restored.
+expect_count 0 Restores
+call rex "/api/proposals/$older"
+expect_count 1 '"restore":null'
+call ada /api/proposals --json '{"title": "Go back", "base": 2, "restore": 1}'
+id=$(cut -d'"' -f4 reply)
+call rex "/proposals/$id/approve" -d 'base=2&test_numbers_version=4'
+call rex "/proposals/$id"
+expect_count 1 'Restores revision 1\.'
+expect_same_rules 1 3
+
 kill $server
 wait $server

@@ -43,4 +43,13 @@ join() {
 
 expect_count() { [ "$(grep -o "$2" reply | wc -l)" -eq "$1" ] || { echo "expected $1 of $2" >&2; false; }; }
 
+# Takes two revisions.
+expect_same_rules() {
+  for revision in "$1" "$2"; do
+    call rex "/api/revisions/$revision"
+    grep -o '"rules":.*' reply >"rules$revision"
+  done
+  cmp "rules$1" "rules$2"
+}
+
 trap 'kill -9 $server 2>/dev/null || true' EXIT
