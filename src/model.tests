@@ -2,8 +2,9 @@
 // NOTES.md and shares no code with it. The proofs stop at `review.of`, so this is what checks that
 // the page, the CSV and the JSON each show the right list, and that the ranges follow it.
 import csv
+import json
 import server/scenarios { TestClient, kill, start }
-import ./scenes { join, request_reevaluation, seen_by, try_submit, with_server }
+import ./scenes { join, request_reevaluation, seen_by, try_restore, try_submit, with_server }
 import ./surveyed { range_lines }
 
 with scenarios
@@ -51,12 +52,29 @@ fn ModelRule.json(self) -> Text {
     + "\"prepend\":\"{@prefix()}\",\"destination\":\{\"trunk\":\"{@trunk.name}\"}}"
 }
 
+fn plan_json(rules: [ModelRule]) -> Text { "[{rules.map(rule => rule.json()).join(",")}]" }
+
 fn ModelRule.prefix(self) -> Text {
   if @is_prefixed { "8" } else { "" }
 }
 
 fn place(before: RuleName?) -> Text {
   if before is some(next) { ",\"before\":\"{next.name}\"" } else { "" }
+}
+
+// The desk may restore `target` by any edits, so the model reads back the ones that it wrote.
+fn written_edits(shown: scenarios.Reply, target: [ModelRule]) -> List<ModelEdit> {
+  var known = List<ModelEdit>()
+  for before in [none] + RuleName.all.map(name => some(name)) {
+    for rule in target { known.push(:insert(rule, before)) }
+    for name in RuleName.all { known.push(:move(name, before)) }
+  }
+
+  for name in RuleName.all { known.push(:remove(name)) }
+  List.filled_by(shown.int_at("edits.size"), i => {
+    written = shown.json_at("edits.{i}")
+    known.first_where(wanted => wanted.json() == written) else panic("the model lacks this edit")
+  })
 }
 
 fn edited(base: [ModelRule], edits: [ModelEdit]) -> List<ModelRule>? {
@@ -138,6 +156,7 @@ data ModelProposal {
   id: Text,
   edits: List<ModelEdit>,
   base: Size,
+  restore: Size? = none,
   verdict: Text? = none,
   stored_when_decided: Stored? = none,
   form: Text,
@@ -152,11 +171,13 @@ data Desk {
 
 fn Desk.current(self) -> Size { @revisions.size - 1 }
 
-// A proposal is picked by counting back from the newest, and a base from the current revision.
+// A proposal is picked by counting back from the newest, a base from the current revision, and a
+// revision to restore from the base.
 type Back = Int where 0 <= it <= 2
 
 type Action =
   | propose(ModelEdit, ModelEdit?, Back)
+  | restore(Back, Back)
   | reload(Back)
   | approve(Back)
   | reject(Back)
@@ -177,6 +198,18 @@ fn Desk.act(edit self, action: Action, ada: TestClient, rex: TestClient) {
       } else {
         id = reply.text_at("id")
         @proposals.push(ModelProposal { id, edits, base, form: seen_by(rex, id) })
+      }
+    }
+    :restore(further_back, back) => {
+      base = max(current - back, 0)
+      restore = base - further_back
+      reply = try_restore(ada, base, restore)
+      if restore < 0 or @revisions[restore] == @revisions[base] {
+        expect reply.status() == 400
+      } else {
+        id = reply.text_at("id")
+        edits = written_edits(rex.get("/api/proposals/{id}"), @revisions[restore])
+        @proposals.push(ModelProposal { id, edits, base, restore, form: seen_by(rex, id) })
       }
     }
     :reload(back) => {
@@ -206,8 +239,11 @@ fn Desk.act(edit self, action: Action, ada: TestClient, rex: TestClient) {
     }
     :reevaluate(back) => {
       edit proposal = @proposals[@pick(back)]
-      is_allowed =
-        proposal.verdict is none and edited(@revisions[current], proposal.edits) is not none
+      rules = edited(@revisions[current], proposal.edits)
+      still_restores = proposal.restore is not some(_)
+        or rules == proposal.restore.map(revision => @revisions[revision])
+          and rules != some(@revisions[current])
+      is_allowed = proposal.verdict is none and rules is not none and still_restores
       expect request_reevaluation(ada, proposal.id).status() == status(is_allowed)
       if is_allowed and proposal.base != current {
         proposal.base = current
@@ -243,7 +279,7 @@ fn status(is_allowed: Bool) -> Int {
 fn Desk.compare(self, rex: TestClient) {
   plan = rex.get("/api/plan")
   expect plan.int_at("revision") == @current()
-  expect plan.json_at("rules") == "[{@revisions[@current()].map(rule => rule.json()).join(",")}]"
+  expect plan.json_at("rules") == plan_json(@revisions[@current()])
 
   for proposal in @proposals {
     base = @revisions[proposal.base]
@@ -257,6 +293,9 @@ fn Desk.compare(self, rex: TestClient) {
     expect shown.text_at("status")
       == (proposal.verdict
         else if proposal.base == @current() { "awaiting_review" } else { "out_of_date" })
+    expect shown.json_at("rules") == plan_json(proposed)
+    expect shown.json_at("restore") == json.encode(proposal.restore)
+    if proposal.restore is some(revision) { expect proposed == @revisions[revision] }
     expect json_lines(shown) == lines
     expect csv_lines(rex.get("/proposals/{proposal.id}/changes.csv").body) == lines
     expect shown.int_at("test_numbers_version") == stored.version
@@ -276,6 +315,7 @@ fn Desk.compare(self, rex: TestClient) {
       if count == 0 { "nothing was checked" } else { ">{lines.size} of {count} test" }
     )
     expect page.contains("the list as it stood") == (proposal.verdict is not none)
+    expect page.cut_text("Restores revision ").1?.cut('.').0.to_int() == proposal.restore
   }
 }
 
@@ -358,6 +398,22 @@ test "the desk agrees with the model as both competing proposals are approved" {
     :add_or_remove(:branch),
     :crash,
     :approve(loser),
+    :reload(loser),
+    :approve(loser),
+  ])
+}
+
+test "the desk agrees with the model as a restore competes with another proposal" {
+  (winner, loser) = each((0, 1), (1, 0))
+  rival: Action = each(:propose(:redirect(:a, :west), none, 0), :restore(1, 0), :restore(2, 0))
+  play([
+    :approve(each(0, 1)),
+    :restore(1, 0),
+    rival,
+    :approve(winner),
+    :approve(loser),
+    :reevaluate(loser),
+    :crash,
     :reload(loser),
     :approve(loser),
   ])
