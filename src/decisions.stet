@@ -83,6 +83,8 @@ fn reevaluate(caller: SignedIn<Text>, request: Request, id: Str) -> Response {
         )
       }
 
+      proposal.base = current
+
       // A proposal keeps its edits, and on another base they may not lead back to its revision.
       if proposal.restore is some(revision) {
         if state.rules_at(revision) == some(base_rules) {
@@ -91,14 +93,13 @@ fn reevaluate(caller: SignedIn<Text>, request: Request, id: Str) -> Response {
           )
         }
 
-        if state.rules_at(revision) != some(proposal.rules) {
+        if not state.restores_what_it_says(proposal) {
           fail error.conflict(
             "These edits no longer restore revision {revision}. Propose restoring it again, on revision {current}."
           )
         }
       }
 
-      proposal.base = current
       notices.queue(edit tx, id, proposal)
       state.proposals.put(id, proposal)
     }

@@ -169,7 +169,7 @@ pub spec fn after_all(base: [Rule], edits: [Edit]) -> [Rule]? {
   after_one(earlier, last)
 }
 
-spec fn after_one(rules: [Rule], wanted: Edit) -> [Rule]? {
+pub spec fn after_one(rules: [Rule], wanted: Edit) -> [Rule]? {
   match wanted {
     :insert(Insertion { rule, before }) => if rule_called(rules, rule.name) is none
         and rules.size < 1_000 {
@@ -227,4 +227,70 @@ spec fn untouched(rules: [Rule], edits: [Edit]) -> [Rule] {
 proof fn named_rule_is_left_out(rules: [Rule], edits: [Edit], at: Int) {
   require 0 <= at < edits.size
   claim untouched(rules, edits) == untouched(without(rules, edits[at].rule_name()), edits)
+}
+
+// What each kind of edit does to a plan, in terms of the rules ahead of its place and behind it.
+
+pub proof fn removing(ahead: [Rule], rule: Rule, behind: [Rule]) {
+  require is_plan(ahead + [rule] + behind)
+  claim after_one(ahead + [rule] + behind, :remove(Removal { name: rule.name }))
+    == some(ahead + behind)
+  claim is_plan(ahead + behind)
+
+  taking_out(ahead, rule, behind)
+}
+
+pub proof fn inserting(ahead: [Rule], rule: Rule, behind: [Rule]) {
+  require is_plan(ahead + [rule] + behind)
+  claim after_one(ahead + behind, :insert(Insertion { rule, before: behind.first()?.name }))
+    == some(ahead + [rule] + behind)
+
+  taking_out(ahead, rule, behind)
+  placing(ahead, rule, behind)
+}
+
+pub proof fn moving_up(ahead: [Rule], behind: [Rule], at: Int) {
+  require is_plan(ahead + behind), 0 < at < behind.size
+  claim after_one(ahead + behind, :move(Move { name: behind[at].name, before: behind[0].name }))
+    == some(ahead + [behind[at]] + behind.without(at))
+
+  prove ahead + behind == (ahead + behind[..at]) + [behind[at]] + behind[at + 1..]
+
+  taking_out(ahead + behind[..at], behind[at], behind[at + 1..])
+  prove (ahead + behind[..at]) + behind[at + 1..] == ahead + behind.without(at)
+  placing(ahead, behind[at], behind.without(at))
+}
+
+proof fn taking_out(ahead: [Rule], rule: Rule, behind: [Rule]) {
+  require is_plan(ahead + [rule] + behind)
+  claim rule_called(ahead + [rule] + behind, rule.name) == some(rule)
+  claim without(ahead + [rule] + behind, rule.name) == ahead + behind
+  claim is_plan(ahead + behind) and rule_called(ahead + behind, rule.name) is none
+
+  spec all = ahead + [rule] + behind
+  prove all[ahead.size] == rule
+  prove every i in 0..ahead.size { all[i] == ahead[i] and ahead[i].name != rule.name }
+  prove every i in 0..behind.size {
+    all[ahead.size + 1 + i] == behind[i] and behind[i].name != rule.name
+  }
+
+  filter_all(ahead, other => other.name != rule.name)
+  filter_all(behind, other => other.name != rule.name)
+  prove ahead + behind == all.without(ahead.size)
+}
+
+proof fn placing(ahead: [Rule], rule: Rule, behind: [Rule]) {
+  require is_plan(ahead + behind)
+  claim placed(ahead + behind, rule, behind.first()?.name) == some(ahead + [rule] + behind)
+
+  if behind.size > 0 {
+    prove (ahead + behind)[ahead.size] == behind[0]
+    prove (ahead + behind).find_where(other => other.name == behind[0].name) == some(ahead.size)
+  }
+}
+
+pub proof fn one_more(base: [Rule], earlier: [Edit], last: Edit) {
+  claim if after_all(base, earlier) is some(rules) {
+    after_all(base, earlier + [last]) == after_one(rules, last)
+  }
 }

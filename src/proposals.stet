@@ -69,6 +69,16 @@ fn propose(caller: SignedIn<Text>, request: Request, new: NewProposal) -> Respon
 data Draft { base_rules: List<Rule>, edits: Edits, rules: List<Rule> }
 
 fn Draft.of(state: State, base: RevisionNumber, sent: Edits?, restore: RevisionNumber?) -> Draft {
+  // Any earlier revision that differs from the base can be restored, and no other.
+  claim if restore is some(revision) and state.is_valid() {
+    succeeds
+      == (sent is none
+        and revision < base <= state.revisions.size()
+        and state.plan_at(revision) != state.plan_at(base))
+  }
+
+  claim if succeeds and restore is some(revision) { state.plan_at(revision) == some(result.rules) }
+
   base_rules = error.check_field("base", state.rules_at(base), "isn't a revision")
   if restore is some(revision) {
     if sent is not none {
@@ -93,9 +103,12 @@ fn Draft.going_back(base_rules: List<Rule>, target: List<Rule>) -> Draft {
     fail error.bad_request("restore: the base has the same rules, so there's nothing to undo")
   }
 
-  written = undo.edits_between(base_rules, target)
-  rules = edits.apply(base_rules, written) catch _ { panic("the desk's own edits apply") }
-  if rules != target { panic("the desk's own edits make the target") }
+  // The store's rules are proved for any rows, so they need these checks. They fail instead of
+  // panicking so that the claim on `Draft.of` shows that a desk's own plans always pass them.
+  bug = error.other("the desk's own edits don't restore the plan")
+  written = Edits.of(undo.edits_between(base_rules, target)) else fail bug
+  rules = edits.apply(base_rules, written) catch _ { fail bug }
+  if rules != target { fail bug }
   Draft { base_rules, edits: written, rules }
 }
 

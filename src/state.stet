@@ -154,7 +154,7 @@ fn State.is_evaluated(self, proposal: Proposal) -> Bool {
   (edits.apply(base_rules, proposal.edits) catch _ { return false }) == proposal.rules
 }
 
-fn State.restores_what_it_says(self, proposal: Proposal) -> Bool {
+pub fn State.restores_what_it_says(self, proposal: Proposal) -> Bool {
   revision = proposal.restore else return true
   revision < proposal.base and @rules_at(revision) == some(proposal.rules)
 }
@@ -369,6 +369,9 @@ spec fn State.is_sound(self, proposal: Proposal) -> Bool {
   edits.is_plan(proposal.rules)
     and @plan_at(proposal.base) is some(base)
     and edits.after_all(base, proposal.edits) == some(proposal.rules)
+    and if proposal.restore is some(revision) {
+      revision < proposal.base and @plan_at(revision) == some(proposal.rules)
+    }
 }
 
 spec fn State.is_approved_as(self, id: Text, number: Int) -> Bool {
@@ -390,6 +393,17 @@ pub proof fn revisions_build_on_each_other(state: State, number: Int) {
     and state.plan_at(number) is some(later)
     and edits.after_all(earlier, proposal.edits) == some(later)
     and edits.is_plan(later)
+}
+
+// If a revision came from a restoring proposal, it has just the rules of the one that it restores.
+pub proof fn a_restored_revision_is_the_same(state: State, number: Int) {
+  require state.is_valid()
+  claim if state.revisions.row(number) is some(id)
+      and state.proposals.row(id)?.restore is some(restored) {
+    restored < number - 1
+      and state.plan_at(restored) is some(rules)
+      and state.plan_at(number) == some(rules)
+  }
 }
 
 // How a desk compares with itself at any earlier time. Its grounds only move forward, and as long
