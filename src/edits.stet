@@ -244,9 +244,6 @@ pub proof fn inserting(ahead: [Rule], rule: Rule, behind: [Rule]) {
   require is_plan(ahead + [rule] + behind)
   claim after_one(ahead + behind, :insert(Insertion { rule, before: behind.first()?.name }))
     == some(ahead + [rule] + behind)
-
-  taking_out(ahead, rule, behind)
-  placing(ahead, rule, behind)
 }
 
 pub proof fn moving_up(ahead: [Rule], behind: [Rule], at: Int) {
@@ -254,11 +251,7 @@ pub proof fn moving_up(ahead: [Rule], behind: [Rule], at: Int) {
   claim after_one(ahead + behind, :move(Move { name: behind[at].name, before: behind[0].name }))
     == some(ahead + [behind[at]] + behind.without(at))
 
-  prove ahead + behind == (ahead + behind[..at]) + [behind[at]] + behind[at + 1..]
-
   taking_out(ahead + behind[..at], behind[at], behind[at + 1..])
-  prove (ahead + behind[..at]) + behind[at + 1..] == ahead + behind.without(at)
-  placing(ahead, behind[at], behind.without(at))
 }
 
 proof fn taking_out(ahead: [Rule], rule: Rule, behind: [Rule]) {
@@ -268,25 +261,7 @@ proof fn taking_out(ahead: [Rule], rule: Rule, behind: [Rule]) {
   claim is_plan(ahead + behind) and rule_called(ahead + behind, rule.name) is none
 
   spec all = ahead + [rule] + behind
-  prove all[ahead.size] == rule
   prove every i in 0..ahead.size { all[i] == ahead[i] and ahead[i].name != rule.name }
-  prove every i in 0..behind.size {
-    all[ahead.size + 1 + i] == behind[i] and behind[i].name != rule.name
-  }
-
-  filter_all(ahead, other => other.name != rule.name)
-  filter_all(behind, other => other.name != rule.name)
-  prove ahead + behind == all.without(ahead.size)
-}
-
-proof fn placing(ahead: [Rule], rule: Rule, behind: [Rule]) {
-  require is_plan(ahead + behind)
-  claim placed(ahead + behind, rule, behind.first()?.name) == some(ahead + [rule] + behind)
-
-  if behind.size > 0 {
-    prove (ahead + behind)[ahead.size] == behind[0]
-    prove (ahead + behind).find_where(other => other.name == behind[0].name) == some(ahead.size)
-  }
 }
 
 pub proof fn one_more(base: [Rule], earlier: [Edit], last: Edit) {

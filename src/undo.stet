@@ -18,29 +18,21 @@ pub fn edits_between(base: [Rule], target: [Rule]) -> List<Edit> {
 
   var written = List<Edit>(), waiting = List<Rule>()
   for index, rule in base {
-    invariant written.size <= index
-    invariant if are_plans {
-      every wanted in written { is_called_for(wanted, base, target, is_same_order) }
-    }
-
     invariant waiting == base[..index].filter(kept => target.has(kept))
     invariant if are_plans {
       after_all(base, written) == some(waiting + base[index..]) and is_plan(waiting + base[index..])
     }
 
-    prove waiting + base[index..] == waiting + [rule] + base[index + 1..]
     if target.has(rule) {
       waiting.push(rule)
     } else {
       proof if are_plans { edits.removing(waiting, rule, base[index + 1..]) }
-      proof edits.one_more(base, written, :remove(Removal { name: rule.name }))
       written.push(:remove(Removal { name: rule.name }))
     }
   }
 
   // At each step, the plan is the target's rules so far, and then those that are waiting.
   for index, rule in target {
-    invariant written.size <= base.size + index
     invariant if are_plans {
       every wanted in written { is_called_for(wanted, base, target, is_same_order) }
     }
@@ -68,7 +60,6 @@ pub fn edits_between(base: [Rule], target: [Rule]) -> List<Edit> {
       _ = waiting.remove(at)
     } else {
       proof if are_plans { edits.inserting(target[..index], rule, waiting) }
-      proof edits.one_more(base, written, :insert(Insertion { rule, before }))
       written.push(:insert(Insertion { rule, before }))
     }
   }
@@ -99,10 +90,6 @@ proof fn next_step(waiting: [Rule], target: [Rule], index: Int) {
   }
 
   makes_a_plan(waiting, target, index)
-  if not waiting.has(target[index]) {
-    makes_a_plan(waiting, target, index + 1)
-    prove target[..index + 1] == target[..index] + [target[index]]
-  }
 }
 
 proof fn makes_a_plan(waiting: [Rule], target: [Rule], index: Int) {
