@@ -72,6 +72,22 @@ A proposal's edits are made in order. Without `before`, a rule goes last.
 | `move` | `name`, and optionally `before` |
 | `change` | `name`, and any of `pattern`, `strip`, `prepend` and `destination` |
 
+## Going back to an earlier revision
+
+To undo approved changes, send `restore` in place of `edits`. It's the number of a revision earlier
+than `base`, and may be 0. Here Ada previews going back from revision 2 to revision 1, and proposes it:
+
+    curl $desk/api/previews -b ada.jar --json '{"base": 2, "restore": 1}'
+    curl $desk/api/proposals -b ada.jar --json '{"title": "Go back", "base": 2, "restore": 1}'
+
+The desk writes the edits, and the proposal is reviewed like any other. Its page says "Restores
+revision 1.", and its JSON has `restore`, which is null for other proposals. Once it's approved,
+revision 3 has just revision 1's rules, in the same order. A request gets 400 if it has both fields or
+neither, if `restore` isn't earlier than `base`, or if that revision has the same rules as the base.
+
+If another proposal is approved first, propose the same `restore` on the new revision. Re-evaluating
+keeps the edits, so it's refused unless they still lead back to the restored revision.
+
 ## Ranges and unreachable rules
 
 Test numbers can miss a change, so a proposal also has ranges. A range is all the numbers, stored or
@@ -112,10 +128,10 @@ cookie from `POST /login`. There are also `/logout`, `/forgot`, `/password` and 
 | `GET /proposals/:id` | All | A proposal's page |
 | `GET /proposals/:id/changes.csv` | All | Its changed test numbers |
 | `GET /proposals/:id/ranges.csv` | All | Its ranges |
-| `GET /api/proposals/:id` | All | Its status, edits, proposed rules and changed test numbers |
+| `GET /api/proposals/:id` | All | Its status, `restore`, edits, proposed rules and changed test numbers |
 | `GET /api/proposals/:id/ranges` | All | Its `base`, `ranges` and `unreachable` rules |
-| `POST /api/proposals` | Administrators | Propose, with `title`, `base` and `edits` |
-| `POST /api/previews` | Administrators | With `base` and `edits`, the `changes`, `ranges` and `unreachable` that the proposal would have. It stores nothing |
+| `POST /api/proposals` | Administrators | Propose, with `title`, `base`, and `edits` or `restore` |
+| `POST /api/previews` | Administrators | With `base`, and `edits` or `restore`, the `changes`, `ranges` and `unreachable` that the proposal would have. It stores nothing |
 | `POST /proposals/:id/reevaluate` | Administrators, reviewers | Make the current revision its base |
 | `POST /proposals/:id/approve` | Reviewers | With the `base` and `test_numbers_version` of the list that was read, and an optional `comment` |
 | `POST /proposals/:id/reject` | Reviewers | With an optional `comment` |
@@ -134,7 +150,8 @@ pattern can have 32 digits, and a request's body 2 MB. Every proposal stays in m
 So does every decided proposal's list. The largest has 10,000 changed numbers with the longest labels,
 names and digits, and takes about 10 MB of memory and 9 MB in the data folder. With 512 MB, about 25
 of those fill the desk. A decision whose list doesn't fit is refused, and the proposal stays open.
-Once a list has been kept, a build from before kept lists refuses to open the data.
+Once a list has been kept, a build from before kept lists refuses to open the data. So does a build
+from before `restore`, once a proposal has used it.
 
 ## What's proved, and what's tested
 
@@ -160,9 +177,17 @@ Proved about ranges and unreachable rules, whenever the desk doesn't give up:
 - These are only tested: that an example is the lowest, a range's `pattern` and `is_whole`, the
   ranges' order, when the desk gives up and how soon, and writing any of it as a page, CSV or JSON.
 
+Proved about restoring a revision:
+- For any two plans, the desk's edits turn the base into the other plan, and there are at most 2,000.
+  A rule that's alike in both is at most moved, and only if the alike rules are in different orders.
+- On a desk that began empty, a `restore` passes its check just when it comes without `edits`, and
+  names a revision that's earlier than the base and has other rules. The base has to be a revision.
+  The reasons for a refusal, when re-evaluating is refused, and showing `restore` are only tested.
+
 Proved for every route, including any that's added later, and also checked at every write:
 - Only an administrator can make a proposal, in their own name. It's never removed, and keeps its
-  title, author, date and edits.
+  title, author, date, edits and `restore`.
+- A proposal that restores a revision has exactly that revision's rules, even once it's re-evaluated.
 - A proposal's rules are what its edits make of its base. The base only moves to the current
   revision, and only an administrator or a reviewer can move it.
 - Only a reviewer can approve or reject, and the decision says who and when. A decided proposal
@@ -179,6 +204,7 @@ Proved for every route, including any that's added later, and also checked at ev
 
 Proved of any desk that began empty, however many changes it has had:
 - Each revision is the one before it, with one approved proposal's edits.
+- If that proposal restores a revision, the two revisions have the same rules, in the same order.
 - If an approval has the `base` and `test_numbers_version` of a list, and passes, then that list had
   just the changes that it makes to the stored test numbers.
 - A decided proposal's list is the one that was kept, whatever has happened since.
@@ -205,9 +231,9 @@ that a valid request succeeds, or saves just what was sent, so that's tested. Th
 test numbers isn't proved, but is checked at every write.
 
 Only tested:
-- The whole desk against a plain model, over generated histories of proposals, decisions, test
-  numbers and crashes. It compares the current plan, each list in its page, its CSV and its JSON,
-  and the ranges' JSON.
+- The whole desk against a plain model, over generated histories of proposals, restores, decisions,
+  test numbers and crashes. It compares the current plan, each list in its page, its CSV and its
+  JSON, and the ranges' JSON.
 - Reading an older revision, looking up a number in one, and the front page.
 - Mail across outages and crashes, an approval across crashes, several decisions at once, and a
   decision while the test numbers or the base are changing.
@@ -217,7 +243,7 @@ Only tested:
   a refusal in words. The tests imitate a browser, and no real one has been tried.
 - That no reply to a stranger, or to someone who is shut out, depends on the plan, the proposals or
   the test numbers.
-- The largest sizes, in test/largest.sh, plans that are too intricate, with ten requests at once, in
-  test/intricate.sh, and data from an older build, in test/older_data.sh.
+- The largest sizes, in test/largest.sh and test/largest_restore.sh, plans that are too intricate,
+  with ten requests at once, in test/intricate.sh, and data from an older build, in test/older_data.sh.
 
 `SMTP_LOGIN` has been tried by hand against a small local relay with STARTTLS, but not a hosted one.
