@@ -180,14 +180,16 @@ Proved about ranges and unreachable rules, whenever the desk doesn't give up:
 Proved about restoring a revision:
 - For any two plans, the desk's edits turn the base into the other plan, and there are at most 2,000.
   A rule that's alike in both is at most moved, and only if the alike rules are in different orders.
-- On a desk that began empty, a `restore` passes its check just when it comes without `edits`, and
-  names a revision that's earlier than the base and has other rules. The base has to be a revision.
-  The reasons for a refusal, when re-evaluating is refused, and showing `restore` are only tested.
+- A revision can be restored just when it's earlier than the base and its rules differ from the
+  base's. The base has to exist, and the request can't have `edits` too.
+- These are only tested: the reason that a refusal gives, showing `restore` on the page and in the
+  JSON, and that re-evaluating goes through when the edits still lead back to the revision.
 
 Proved for every route, including any that's added later, and also checked at every write:
 - Only an administrator can make a proposal, in their own name. It's never removed, and keeps its
   title, author, date, edits and `restore`.
-- A proposal that restores a revision has exactly that revision's rules, even once it's re-evaluated.
+- A proposal that restores a revision has exactly that revision's rules. Re-evaluating it is refused
+  if that would give it any others.
 - A proposal's rules are what its edits make of its base. The base only moves to the current
   revision, and only an administrator or a reviewer can move it.
 - Only a reviewer can approve or reject, and the decision says who and when. A decided proposal
@@ -198,21 +200,22 @@ Proved for every route, including any that's added later, and also checked at ev
   `test_numbers_version` goes up whenever they change, and never goes down.
 - In each of these, a person needs their role both as their request begins and as it's saved.
 - A decision is saved together with its list. No list is kept at any other time, and a kept list is
-  never changed or removed. That it has exactly the test numbers, stored at that moment, that the
-  proposal would change from its own base, with their labels, routes, count and version, is proved
-  but isn't checked again at each write.
+  never changed or removed.
 
-Proved of any desk that began empty, however many changes it has had:
+Proved of a desk's whole history, however many changes it has had:
 - Each revision is the one before it, with one approved proposal's edits.
 - If that proposal restores a revision, the two revisions have the same rules, in the same order.
-- If an approval has the `base` and `test_numbers_version` of a list, and passes, then that list had
-  just the changes that it makes to the stored test numbers.
-- A decided proposal's list is the one that was kept, whatever has happened since.
+- The list that a reviewer approves shows exactly what the approval does to the stored test numbers.
+  The approval names that list by its `base` and `test_numbers_version`.
+- A kept list has exactly the test numbers, stored at the moment of the decision, that the proposal
+  would change from its own base. Their labels and routes, the count and the version are right too.
+- A decided proposal shows its kept list, whatever has happened since. One that was decided by a build
+  from before kept lists has none, so its list follows today's test numbers. Only its page says so.
 
 Proved of today's routes and mail:
-- A reviewer's approval passes its check just when the proposal is open, is somebody else's and has
-  a current base, and the form has that base and the latest `test_numbers_version`. No other route
-  can approve. That a page's form holds the values of that page's list is only tested.
+- A reviewer can approve a proposal just when it's open, is somebody else's and has a current base,
+  and they send that base and the latest `test_numbers_version`. No other route can approve. That a
+  page's form sends the values of that page's list is only tested.
 - Making a proposal, or moving its base, queues a notice for every active reviewer but the author,
   in the same write. A notice is only mailed to someone who has just been found to be such a
   reviewer, while the proposal is open and has that base. That the notice leads back to the right
@@ -220,15 +223,18 @@ Proved of today's routes and mail:
 - A preview only reads the store, and sends no mail. That it's for administrators alone, and has what
   the proposal would have, is only tested.
 - Every route needs a sign-in, apart from `/login`, `/forgot`, `/password` and `/healthz`. The routes
-  under `/api/people` are for the server's staff, and never give anyone the owner's role. That only
-  the owner counts as staff is only tested.
-- The desk serves no request until it has dealt with `OWNER_EMAIL`, and only that step uses the
-  library's unlimited permission over accounts. Given the list of people and the named owner, it
-  shuts out every other owner, and nobody else. Finding or adding the named owner is only tested.
+  under `/api/people` never give anyone the owner's role. That they're for the owner alone is only
+  tested.
+- The desk serves no request until it has dealt with `OWNER_EMAIL`. That step shuts out every owner
+  but the named one, and nobody else. Finding or adding the named owner is only tested.
 
-The proofs about routes rely on the server library's store, sign-in and job queue. They don't show
-that a valid request succeeds, or saves just what was sent, so that's tested. The limit of 10,000
-test numbers isn't proved, but is checked at every write.
+The proofs rely on the server library's store, sign-in and job queue. Those about restoring and about
+a desk's history assume that this build's rules have held since the desk was empty. Data from an older
+build is only tested.
+
+Where a rule says that something can be done, the proof shows that the desk's own check allows it. That
+the request then succeeds, and saves just what was sent, is only tested, and a full desk may refuse it.
+The limit of 10,000 test numbers isn't proved, but is checked at every write.
 
 Only tested:
 - The whole desk against a plain model, over generated histories of proposals, restores, decisions,
