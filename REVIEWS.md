@@ -41,3 +41,42 @@ These gaps in NOTES.md could also hurt, but the owner has settled them. Each beh
   proposal's list. The ranges still show the change.
 - An edit follows a name. A re-evaluated `remove` took out a new, different rule that had the old name.
 - A mail that the relay refuses for good is dropped, and only the log says so.
+
+## 2027-01-07, of commit 82440e3
+
+**No bug was found.** This looked where the review above didn't. It used the built program over HTTP,
+and simulated time for the last item. Again, no browser or spreadsheet was used.
+
+- 400 revisions with patterns of 4 to 32 digits, against a separate model that subtracts sets of
+  numbers. All 2,469 ranges matched in the JSON, with their patterns, `is_whole`, lowest examples and
+  order, and their CSV and pages agreed. So did the unreachable rules, lookups and every fifth list.
+- A plan of 982 area, exchange, extension and international rules, with nine sweeping edits and 300
+  small ones. The desk never gave up, and no preview took 0.1 s.
+- Malformed edits and destinations, control characters in labels, odd paths, and a reused
+  `idempotency-key`. Of 16 callers racing for the 10,000th test number, just one got it.
+- Inviting someone twice, in another case, or while shut out, and naming an invited reviewer as owner.
+  Behind a TLS proxy's headers: another host name, writes from a sibling site, and a password reset.
+- The data folder moved, deleted or replaced while in use, which got 503 for every write. The folder
+  behind a link, a changed trunk name in its file, and a disk that refused an approval. Over 24 kills and
+  SIGTERMs, all 331 acknowledged approvals kept their revisions and their lists of 10,000.
+- With the largest plan and list: 50 restores, 12 rejections or 200 lookups at once, and an approval
+  among 300 wrong passwords. On a full desk, signing in, shutting out and a handover still worked.
+- One mailbox that was full, busy or hanging, which didn't delay another reviewer's mail. SIGTERM while
+  it hung lost none of its 101 mails.
+- An invitation and a session left for 100 days, a relay down for five, and a desk stopped for a week
+  with mail waiting.
+
+### For the owner to decide
+The four questions above are still open. These are new.
+1. **Should brackets such as `[10-12]` be refused?** Someone could mean 10, 11 or 12. The desk reads it
+   as one digit, 1 or 0 to 1 or 2, so `[10-12]1` is accepted and matches 01, 11 and 21. That follows
+   README.md, and the proposal's ranges do show `[0-2]1`.
+2. **Should README.md say what the relay has to offer?** With one that has no STARTTLS, even on the same
+   machine, the desk starts and an invitation gets 201, but no mail goes. With one that has no SMTPUTF8,
+   each notice to zoë@example.com is dropped at its first try. Only the log says either.
+3. **Should a reviewer who hasn't accepted their invitation be mailed proposals?** They are, with each
+   title, so a mistyped address gets those too. `GET /api/people` shows them as `is_active`, just like
+   someone who has accepted, so the owner can't tell that nobody is reading.
+4. **How is the desk to be backed up?** If its data is damaged, it rightly refuses to start, and says to
+   restore a backup. README.md doesn't say how to make one, and the folder is the only record of every
+   revision and decision.
