@@ -1,8 +1,9 @@
-import server/scenarios { anonymous, checkpoint, consistently, stored_rows, wait }
+import server/scenarios { TestClient, anonymous, checkpoint, consistently, stored_rows, wait }
 import ./scenes {
-  changed_numbers, first_edits, join, open_desk, submit, try_preview, try_submit, with_server,
+  approve_as_read, changed_numbers, first_edits, join, open_desk, submit, try_preview, try_submit,
+  with_server,
 }
-import ./surveyed { open_with_plan, range_lines }
+import ./surveyed { insertion, open_with_plan, range_lines, to_pstn }
 
 with scenarios
 
@@ -93,6 +94,48 @@ test "a preview is refused just as its proposal would be" {
     ] {
       refused = try_preview(by, base, wanted)
       expect refused.status() == status and refused.body == try_submit(by, base, wanted).body
+    }
+  })
+}
+
+fn expect_refused_for_brackets(by: TestClient, base: Int, edits: Str) {
+  for refused in [try_submit(by, base, edits), try_preview(by, base, edits)] {
+    expect refused.status() == 400
+    expect refused.text_at("message").contains("brackets stand for one digit")
+  }
+}
+
+test "a block of numbers in brackets is refused, and nothing is stored or mailed" {
+  with_server(() => {
+    (ada, rex) = open_desk()
+    wait(1m)
+    (rows, since) = (stored_rows(), checkpoint())
+    for text in ["4[10-19]", "[10-12]1", "4[20-35]", "9[00-99]", "2[100-199]", "[11]", "[1-53-7]"] {
+      expect_refused_for_brackets(ada, 0, insertion("sales", text, to_pstn))
+    }
+
+    expect consistently(20s, () => since.outgoing_calls("MAIL").is_empty())
+    expect stored_rows() == rows
+
+    expect approve_as_read(rex, submit(ada, 0, insertion("sales", "41X", to_pstn))).status() == 303
+    expect_refused_for_brackets(ada, 1, `{"op":"change","name":"sales","pattern":"4[10-19]"}`)
+  })
+}
+
+test "brackets that cover each digit once stand for one digit" {
+  with_server(() => {
+    ada = join("ada", "administrator")
+    for (text, count) in [
+      ("41X", 10),
+      ("[13-57]", 5),
+      ("[1-35-7]", 6),
+      ("[90-15]", 4),
+      ("[2-46]", 4),
+      ("[12][12]", 4),
+      ("[1-1]", 1),
+    ] {
+      shown = try_preview(ada, 0, insertion("sales", text, to_pstn))
+      expect shown.int_at("ranges.size") == 1 and shown.text_at("ranges.0.count") == "{count}"
     }
   })
 }
