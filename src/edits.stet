@@ -162,6 +162,17 @@ pub spec fn is_plan(rules: [Rule]) -> Bool {
   }
 }
 
+// One of the edits gives a pattern whose brackets cover a digit twice.
+pub spec fn has_overlap(edits: [Edit]) -> Bool {
+  any wanted in edits {
+    match wanted {
+      :insert(insertion) => insertion.rule.pattern.has_overlap()
+      :change(revised) => revised.pattern is some(pattern) and pattern.has_overlap()
+      :remove(_) | :move(_) => false
+    }
+  }
+}
+
 // The plan that the edits make, or none if one of them doesn't apply.
 pub spec fn after_all(base: [Rule], edits: [Edit]) -> [Rule]? {
   last = edits.last() else return base

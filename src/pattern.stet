@@ -175,6 +175,34 @@ spec fn fits(inside: [u8], at: Int) -> Bool {
     }
 }
 
+// Whether one pair of its brackets covers some digit twice, as the 1 and the 0-1 in 4[10-19] do.
+pub spec fn Pattern.has_overlap(self) -> Bool {
+  any term in terms(@written.bytes) { is_overlapping(term) }
+}
+
+spec fn is_overlapping(term: Term) -> Bool {
+  is_term(term) and term is :brackets(inside) and lists_twice(inside)
+}
+
+spec fn lists_twice(inside: [u8]) -> Bool {
+  any at in 0..inside.size { repeats(inside, at) }
+}
+
+spec fn repeats(inside: [u8], at: Int) -> Bool {
+  is_item(inside, at) and any d in 0..10 {
+    covers(inside, at, '0' + d) and is_listed_before(inside, at, '0' + d)
+  }
+}
+
+spec fn is_listed_before(inside: [u8], end: Int, digit: Int) -> Bool {
+  any at in 0..end { is_item(inside, at) and covers(inside, at, digit) }
+}
+
+// A range counts once, by its hyphen, so its two ends aren't items of their own.
+spec fn is_item(inside: [u8], at: Int) -> Bool {
+  inside.get(at - 1) != some('-') and inside.get(at + 1) != some('-')
+}
+
 spec fn is_set_of(set: DigitSet, term: Term) -> Bool {
   every d in 0..10 { set[d] == allows(term, '0' + d) }
 }

@@ -79,6 +79,14 @@ fn Draft.of(state: State, base: RevisionNumber, sent: Edits?, restore: RevisionN
 
   claim if succeeds and restore is some(revision) { state.plan_at(revision) == some(result.rules) }
 
+  // Edits that are sent are accepted just when they apply, and no brackets cover a digit twice.
+  claim if restore is none and sent is some(given) and state.is_valid() {
+    succeeds
+      == (state.plan_at(base) is some(plan)
+        and edits.after_all(plan, given) is not none
+        and not edits.has_overlap(given))
+  }
+
   base_rules = error.check_field("base", state.rules_at(base), "isn't a revision")
   if restore is some(revision) {
     if sent is not none {

@@ -333,6 +333,13 @@ pub State is saved_state.Stored {
       proved require if before.is_valid() { after.is_valid() }
       proved require if before.is_valid() { after.follows(before) }
 
+      // Only the desk's own edits, which restore stored patterns, may cover a digit twice.
+      proved require every id: Text {
+        if before.proposals.row(id) is none and proposals.row(id) is some(made) {
+          made.restore is not none or not edits.has_overlap(made.edits)
+        }
+      }
+
       // A newly kept list is right. This would take too long to check at every write as well.
       proved require every id: Text {
         if before.kept_lists.row(id) is none and kept_lists.row(id) is some(list) {
