@@ -30,6 +30,8 @@
 14. When a proposal that restores a revision is approved, the new revision has exactly that
     revision's rules, in the same order.
 15. Any earlier revision that differs from the base can be proposed, however large the two plans are.
+16. No pattern that's sent in an edit is accepted if one pair of its brackets covers a digit twice.
+    Every stored plan routes as it did, even if it has such a pattern.
 
 ## Other rules
 - One reviewer is enough to approve. Administrators don't review, and reviewers don't propose.
@@ -44,6 +46,8 @@
   are in different orders, more of them may be moved than is needed.
 - A `restore` or an `edits` that's null counts as left out.
 - A rule strips, and then prepends.
+- A pattern whose brackets cover a digit twice is refused even if the rule already has that pattern, or
+  a later edit replaces it. A `change` that leaves the pattern out keeps it.
 - Every proposal keeps its whole plan in memory for good, even if it's rejected. With 512 MB, about
   1,000 proposals of 1,000 rules fill the desk, which refuses new ones until it's given more memory.
 - A proposal may be made against any revision. If that isn't the current one, it starts out of date.

@@ -63,6 +63,12 @@ A rule has a unique `name`, a `pattern`, and a `destination`, which is `{"trunk"
 `prepend` in front, and by default does neither. A pattern is made of digits, `X` for any digit, `N`
 for 2 to 9, and brackets such as `[2-46]` for 2, 3, 4 or 6.
 
+Brackets stand for one digit, and never for a block of numbers, so 410 to 419 is `41X`. A pattern in an
+`insert` or a `change` gets 400 if one pair of its brackets covers any digit twice, as `4[10-19]` does
+with `1` and `0-1`. That doesn't catch every block: `[13-57]` is still the one digit 1, 3, 4, 5 or 7.
+Patterns that were stored before this rule keep their text and meaning. Their proposals can be
+re-evaluated and decided, and their revisions restored.
+
 A proposal's edits are made in order. Without `before`, a rule goes last.
 
 | `op` | Other fields |
@@ -156,8 +162,10 @@ from before `restore`, once a proposal has used it.
 ## What's proved, and what's tested
 
 Proved about patterns, plans and lists:
-- A pattern is accepted just when it's well formed and within the limits. It then matches just the
+- A pattern can be read just when it's well formed and within the limits. It then matches just the
   numbers of its length whose digits are each allowed by its digit, `X`, `N` or brackets there.
+- The edits that are sent for a proposal or a preview are accepted just when they apply to its base,
+  and no pair of their brackets covers a digit twice. The refusal's status and words are only tested.
 - A number gets the destination and the rewriting of the first rule that matches it, and is unrouted
   just when none does.
 - Edits are made in order, each does what "Rules and edits" says, and they're refused just when one
@@ -201,6 +209,9 @@ Proved for every route, including any that's added later, and also checked at ev
 - In each of these, a person needs their role both as their request begins and as it's saved.
 - A decision is saved together with its list. No list is kept at any other time, and a kept list is
   never changed or removed.
+
+Proved for every route, but not checked again at each write:
+- No new proposal's edits have brackets that cover a digit twice, unless it restores a revision.
 
 Proved of a desk's whole history, however many changes it has had:
 - Each revision is the one before it, with one approved proposal's edits.
@@ -250,6 +261,7 @@ Only tested:
 - That no reply to a stranger, or to someone who is shut out, depends on the plan, the proposals or
   the test numbers.
 - The largest sizes, in test/largest.sh and test/largest_restore.sh, plans that are too intricate,
-  with ten requests at once, in test/intricate.sh, and data from an older build, in test/older_data.sh.
+  with ten requests at once, in test/intricate.sh, and data from older builds, in test/older_data.sh
+  and test/older_patterns.sh.
 
 `SMTP_LOGIN` has been tried by hand against a small local relay with STARTTLS, but not a hosted one.

@@ -45,6 +45,14 @@ pub fn Edit.rule_name(self) -> Name {
   }
 }
 
+pub fn Edit.given_pattern(self) -> Pattern? {
+  match self {
+    :insert(insertion) => insertion.rule.pattern
+    :change(revised) => revised.pattern
+    :remove(_) | :move(_) => none
+  }
+}
+
 // Each edit sees the plan as the edits before it have left it.
 pub fn apply(base: [Rule], edits: [Edit]) -> List<Rule> {
   claim if is_plan(base) {

@@ -108,6 +108,51 @@ fn add_range(edit set: DigitSet, low: u8, high: u8) -> Bool {
   true
 }
 
+// `parse` has to accept such a pattern, since it also reads those that are already stored.
+pub fn Pattern.covers_a_digit_twice(self) -> Bool {
+  claim result == @has_overlap()
+
+  var rest = @written.bytes
+  while rest.first() is some(symbol) {
+    invariant @has_overlap() == any term in terms(rest) { is_overlapping(term) }
+
+    if symbol == '[' {
+      (inside, after) = rest[1..].cut(']')
+      rest = after else break
+      if parse_brackets(inside) is not none and has_repeat(inside) { return true }
+    } else {
+      rest = rest[1..]
+    }
+  }
+
+  false
+}
+
+fn has_repeat(inside: [u8]) -> Bool {
+  proved require every i in 0..inside.size { fits(inside, i) }
+  claim result == lists_twice(inside)
+
+  var seen: DigitSet = [false; 10], at = 0
+  while at < inside.size {
+    invariant 0 <= at <= inside.size
+    invariant inside.get(at) != some('-') and inside.get(at - 1) != some('-')
+    invariant every d in 0..10 { seen[d] == is_listed_before(inside, at, '0' + d) }
+    invariant every j in 0..at { not repeats(inside, j) }
+
+    last = if inside.get(at + 1) == some('-') { at + 2 } else { at }
+    (low, high) = (inside[at], inside[last])
+    for digit in low..=high {
+      prove if seen[digit - '0'] { repeats(inside, min(at + 1, last)) }
+      if seen[digit - '0'] { return true }
+    }
+
+    _ = add_range(edit seen, low, high)
+    at = last + 1
+  }
+
+  false
+}
+
 // A pattern matches just the numbers that its author's text describes.
 pub proof fn matches_as_written(text: Str, number: Number) {
   spec all = terms(text.bytes)

@@ -99,11 +99,28 @@ fn Draft.of(state: State, base: RevisionNumber, sent: Edits?, restore: RevisionN
   }
 
   wanted = error.check_field("edits", sent, "is needed, unless restore is given")
+  refuse_blocks(wanted)
   rules = edits.apply(base_rules, wanted) catch misfit {
     fail error.bad_request("edits[{misfit.index}]: {misfit.problem.explanation}", code: "bad_edit")
   }
 
   Draft { base_rules, edits: wanted, rules }
+}
+
+// Whoever writes 4[10-19] probably means 410 to 419. This is only for edits as they're sent, and
+// isn't part of `edits.apply`, which also re-evaluates and restores patterns that are already
+// stored.
+fn refuse_blocks(sent: [Edit]) {
+  claim fails == edits.has_overlap(sent)
+
+  for index, wanted in sent {
+    if wanted.given_pattern() is some(given) and given.covers_a_digit_twice() {
+      fail error.bad_request(
+        "edits[{index}]: brackets stand for one digit, and a pair in this pattern covers a digit twice",
+        code: "bad_edit",
+      )
+    }
+  }
 }
 
 fn Draft.going_back(base_rules: List<Rule>, target: List<Rule>) -> Draft {

@@ -31,17 +31,17 @@ publish() {
   approve
 }
 
-# Takes a revision, and how many edits and how many ranges of one number restoring it has.
+# Takes a revision, how many edits and how many ranges restoring it has, and each range's count.
 restore() {
   call ada /api/previews --json "{\"base\":$base,\"restore\":$1}"
-  expect_count "$3" '"count":"1"'
+  expect_count "$3" "\"count\":\"$4\""
   call ada /api/proposals --json "{\"title\":\"Go back\",\"base\":$base,\"restore\":$1}"
   id=$(cut -d'"' -f4 reply)
   call rex "/api/proposals/$id"
   expect_count "$2" '"op"'
   call rex "/api/proposals/$id/ranges"
   expect_count "$3" '"count"'
-  expect_count "$3" '"count":"1"'
+  expect_count "$3" "\"count\":\"$4\""
   call rex "/proposals/$id"
   expect_count 1 "Restores revision $1\."
   approve
@@ -58,13 +58,13 @@ call ada /api/test-numbers --json @body
 # The two plans share no name.
 publish a%03d 8%03d east
 publish b%03d 8%03d west
-restore 1 2000 1000
+restore 1 2000 1000 1
 
 # These have the longest names, and patterns of 351 characters, which differ only at their ends.
-long=$(printf '[0000000000]%.0s' $(seq 29))%03d
+long=$(printf '[0123456789]%.0s' $(seq 29))%03d
 publish %064d "$long" "$(printf %064d 1)"
 publish %064d "$long" "$(printf %064d 2)" backwards
-restore 4 2000 1000
+restore 4 2000 1000 "1$(printf %029d 0)"
 
 # Every rule is alike, and only the order differs.
 publish %064d "$long" "$(printf %064d 1)" backwards
