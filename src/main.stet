@@ -9,6 +9,7 @@ import server/config
 import server/http
 import server/mail
 import server/members
+import server/password_reset
 import server/saved_state
 import server/slots
 import ./access { Role }
@@ -33,6 +34,10 @@ claim never uses State.approve except [decisions.approve]
 
 // No route can change an owner's standing, since staff can only change those of a lower rank.
 claim never uses members.allowed_by_app except [owner.install]
+
+// Apart from links for choosing a password, the only mail is a notice, whose claims say who gets
+// it.
+claim never uses mail.Transport except [notices.send, password_reset.mail_codes]
 
 const member_options = members.Options { names: :confirmed_emails, token_transport: :cookie }
 

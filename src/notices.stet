@@ -29,10 +29,16 @@ pub fn add_sender(edit router: http.Router<Text>, site: MailSettings) {
 
 // Call this in the change that saves the proposal, so that a crash can't lose the mail.
 pub fn queue(edit tx: Tx, id: Str, proposal: Proposal) {
-  // Every active reviewer but the author gets a notice of this proposal.
+  // Everyone who could decide this proposal gets a notice of it, and nobody else does.
   claim every member in (old tx).members.list().items {
-    if is_awaited(member, proposal) {
+    if could_decide(member, proposal) {
       add_notice(reviewer: member.id, id: id, base: proposal.base) called
+    }
+  }
+
+  claim before add_notice(_, reviewer, _, _) {
+    any member in (old tx).members.list().items {
+      member.id == reviewer and could_decide(member, proposal)
     }
   }
 
@@ -47,12 +53,17 @@ inline fn add_notice(edit tx: Tx, reviewer: Str, id: Str, base: Int) {
   Notices {}.add(edit tx, reviewer, Notice { reviewer, proposal: id, base })
 }
 
+// Someone who is still `invited` has no password, and their address may be a stranger's.
+spec fn could_decide(member: Member, proposal: Proposal) -> Bool {
+  can_sign_in = not member.disabled and not member.invited
+  proposal.decision is none
+    and can_sign_in
+    and member.role == Role.reviewer.rank
+    and member.id != proposal.author
+}
+
 fn is_awaited(member: Member, proposal: Proposal) -> Bool {
-  claim result
-    == (proposal.decision is none
-      and member.role == Role.reviewer.rank
-      and not member.disabled
-      and member.id != proposal.author)
+  claim result == could_decide(member, proposal)
 
   proposal.decision is none
     and not member.disabled
