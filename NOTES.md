@@ -16,7 +16,8 @@
 4. A proposal isn't approved while its base is out of date, or from a page that's out of date.
 5. A revision never changes, and a decision is final and names the reviewer who made it. A proposal
    is never removed, and keeps its author and its edits.
-6. Reviewers are mailed when a proposal awaits them, even across a crash or a mail outage.
+6. A proposal is mailed to every active reviewer who has accepted their invitation, apart from its
+   author, and to nobody else. That holds even across a crash or a mail outage.
 7. Only people whom the owner has let in see or change anything.
 8. Once the desk has started with `OWNER_EMAIL` set, no other owner can see or change anything.
 9. A decision is never saved without its list, which has just the test numbers, stored at that
@@ -76,8 +77,8 @@
 - A change that's under way when its maker is given another role is refused.
 - An author who is later made a reviewer still can't approve their own proposal.
 - Administrators can't remove or relabel a test number, since that could hide a proposal's effect.
-- Every active reviewer but the author is mailed when a proposal is made, and when it's re-evaluated.
-  Someone who becomes a reviewer later finds the open proposals on the front page.
+- Reviewers are mailed when a proposal is made, and when it's re-evaluated. Someone who becomes a
+  reviewer later, or accepts later, finds the open proposals on the front page.
 - A queued mail is dropped if its proposal is decided or re-evaluated first, or its reviewer loses
   that role. One that fails is tried for three days, unless the relay refuses its address or its
   message for good. After a crash it may arrive twice.

@@ -41,7 +41,10 @@ The owner invites an administrator and a reviewer:
     curl $desk/api/people -b owner.jar --json '{"email": "rex@example.com", "role": "reviewer"}'
 
 Each is mailed a link, where they choose a password. With `SMTP=log`, the links are in the server's
-log. Ada then stores some test numbers, and proposes edits to revision 0, which is the empty plan:
+log. Until they have a password, they're mailed no proposal, and `has_accepted` is false in the list of
+people and in the reply to their invitation. `is_active` only says that they aren't shut out.
+
+Ada then stores some test numbers, and proposes edits to revision 0, which is the empty plan:
 
     curl $desk/login -c ada.jar -d 'email=ada@example.com&password=her own password'
     curl $desk/api/test-numbers -b ada.jar --json '{"numbers": [
@@ -227,10 +230,11 @@ Proved of today's routes and mail:
 - A reviewer can approve a proposal just when it's open, is somebody else's and has a current base,
   and they send that base and the latest `test_numbers_version`. No other route can approve. That a
   page's form sends the values of that page's list is only tested.
-- Making a proposal, or moving its base, queues a notice for every active reviewer but the author,
-  in the same write. A notice is only mailed to someone who has just been found to be such a
-  reviewer, while the proposal is open and has that base. That the notice leads back to the right
-  person and proposal, the mail's text, and that it arrives are only tested.
+- Making a proposal, or moving its base, queues a notice for every active reviewer who has accepted,
+  apart from the author, and for nobody else, in the same write. A notice is only mailed to someone
+  who has just been found to be such a reviewer, while the proposal is open and has that base. The
+  only other mail is a link for choosing a password. That the notice leads back to the right person
+  and proposal, the mail's text, and that it arrives are only tested.
 - A preview only reads the store, and sends no mail. That it's for administrators alone, and has what
   the proposal would have, is only tested.
 - Every route needs a sign-in, apart from `/login`, `/forgot`, `/password` and `/healthz`. The routes
@@ -255,7 +259,8 @@ Only tested:
 - Mail across outages and crashes, an approval across crashes, several decisions at once, and a
   decision while the test numbers or the base are changing.
 - Handing the desk over, against a plain model, over generated histories of restarts.
-- Signing in, invitations, shutting someone out, and each route's reply to the wrong role.
+- Signing in, invitations, who counts as having accepted, shutting someone out, and each route's reply
+  to the wrong role.
 - That the pages' forms take the addresses and comments that the desk does, and that a page explains
   a refusal in words. The tests imitate a browser, and no real one has been tried.
 - That no reply to a stranger, or to someone who is shut out, depends on the plan, the proposals or

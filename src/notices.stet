@@ -67,6 +67,7 @@ fn is_awaited(member: Member, proposal: Proposal) -> Bool {
 
   proposal.decision is none
     and not member.disabled
+    and not member.invited
     and access.may(member.role, :decide)
     and member.id != proposal.author
 }

@@ -20,7 +20,7 @@ pub fn add_routes(edit router: http.Router<Text>) {
 type GivenRole = Role where it is not :owner, "must be administrator or reviewer"
 
 data Invitation is Json { email: Text, role: GivenRole }
-data PersonView is Json { id: Text, email: Text, role: Role, is_active: Bool }
+data PersonView is Json { id: Text, email: Text, role: Role, is_active: Bool, has_accepted: Bool }
 
 data People is Json { people: List<PersonView> }
 
@@ -61,5 +61,11 @@ spec fn is_below_owner(rank: Int) -> Bool { rank < Role.owner.rank }
 
 fn view(member: members.Member) -> PersonView {
   role = access.role_of(member.role) else panic("a member gets a role as they're added")
-  PersonView { id: member.id, email: member.name, role, is_active: not member.disabled }
+  PersonView {
+    id: member.id,
+    email: member.name,
+    role,
+    is_active: not member.disabled,
+    has_accepted: not member.invited,
+  }
 }

@@ -21,6 +21,7 @@ log_in owner 2>/dev/null | grep '^403 '
 call olga /api/people
 expect_count 1 '"owner@example.com","role":"owner","is_active":false'
 expect_count 3 '"is_active":true'
+expect_count 4 '"has_accepted":true'
 
 # The older decision follows today's test numbers, and says so.
 log_in ada
