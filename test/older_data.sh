@@ -8,6 +8,12 @@ tar -xzf "$(dirname "$0")/support/older_data.tar.gz"
 
 log_in() { call "$1" /login -d "email=$1@example.com&password=a long password"; }
 
+# Takes a proposal, one of its downloads, and what the file's name should have after the id.
+expect_file_name() {
+  call rex "/proposals/$1/$2" -D headers
+  grep -i "^content-disposition: .*\"proposal-$1-$3\"" headers
+}
+
 # With no owner named, both keep their access.
 OWNER_EMAIL=
 start
@@ -39,6 +45,25 @@ expect_count 0 'as it stood'
 expect_count 1 'Ranges that would change: 1. With no test number: 0.'
 call rex "/api/proposals/$older/ranges"
 expect_count 1 '"pattern":"N11","is_whole":true,"count":"8","example":"211","tested":1'
+call rex "/api/proposals/$older"
+expect_count 1 '"number"'
+expect_count 1 '"number":"411"'
+expect_count 1 '"is_list_kept":false'
+expect_file_name "$older" ranges.csv revision-0-ranges.csv
+expect_file_name "$older" changes.csv revision-0-not-kept.csv
+[ "$(tail -n +2 reply | cut -d, -f1)" = 411 ]
+
+# An open proposal's list isn't kept yet, which needs no warning.
+call ada /api/proposals --json '{"title": "Remove", "base": 1, "edits": [
+  {"op": "remove", "name": "services"}]}'
+removal=$(cut -d'"' -f4 reply)
+call rex "/api/proposals/$removal"
+expect_count 1 '"is_list_kept":null'
+expect_file_name "$removal" changes.csv revision-1.csv
+call rex "/proposals/$removal/reject" -d comment=
+call rex "/api/proposals/$removal"
+expect_count 1 '"is_list_kept":true'
+expect_file_name "$removal" changes.csv revision-1.csv
 
 # A new decision keeps its list, which here is all 10,000 test numbers.
 printf '{"numbers":[%s]}' "$(seq -f '{"number":"%.0f"}' -s, 10001 19998)" >body
