@@ -27,6 +27,10 @@ const range_columns: List<Text> =
 
 fn download(_: SignedIn<Text>, request: Request, id: Str) -> Response {
   database.read(request, state => {
+    claim before sheets.download(name, _) {
+      name.ends_with("-not-kept.csv") == (state.is_list_kept(id) == some(false))
+    }
+
     shown = review.of(state, id)
 
     // `:words` stops a spreadsheet from dropping a number's leading zeros, or running a label.

@@ -297,7 +297,11 @@ fn Desk.compare(self, rex: TestClient) {
     expect shown.json_at("restore") == json.encode(proposal.restore)
     if proposal.restore is some(revision) { expect proposed == @revisions[revision] }
     expect json_lines(shown) == lines
-    expect csv_lines(rex.get("/proposals/{proposal.id}/changes.csv").body) == lines
+    expect shown.json_at("is_list_kept") == if proposal.verdict is none { "null" } else { "true" }
+    sheet = rex.get("/proposals/{proposal.id}/changes.csv")
+    expect csv_lines(sheet.body) == lines
+    expect sheet.header("content-disposition")
+      .contains("\"proposal-{proposal.id}-revision-{proposal.base}.csv\"")
     expect shown.int_at("test_numbers_version") == stored.version
 
     surveyed = rex.get("/api/proposals/{proposal.id}/ranges")

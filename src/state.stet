@@ -104,6 +104,11 @@ pub spec fn State.is_current_list(self, proposal: Proposal, list: ChangeList) ->
     and list.tested_count == @test_numbers.size()
 }
 
+// It's none unless the proposal has been decided.
+pub spec fn State.is_list_kept(self, id: Str) -> Bool? {
+  if @proposals.row(id)?.decision is none { none } else { @kept_lists.row(id) is not none }
+}
+
 // Makes the proposal the next revision. `seen` is the grounds of the list that the reviewer read.
 pub fn State.approve(edit self, id: Str, seen: Grounds, decision: Decision, known: KnownRoutes) {
   proved require decision.verdict is :approved
