@@ -33,6 +33,7 @@
 15. Any earlier revision that differs from the base can be proposed, however large the two plans are.
 16. No pattern that's sent in an edit is accepted if one pair of its brackets covers a digit twice.
     Every stored plan routes as it did, even if it has such a pattern.
+17. A decided proposal's page, JSON and list download each show when its list wasn't kept.
 
 ## Other rules
 - One reviewer is enough to approve. Administrators don't review, and reviewers don't propose.
@@ -65,8 +66,8 @@
   numbers are those stored as it's saved, which may not be the ones that the reviewer read.
 - With the largest plan and list, a decision takes about a second. If the proposal is re-evaluated or
   thousands of numbers are added in that second, a rejection may get 422, and has to be sent again.
-- A proposal that was decided before lists were kept still follows today's test numbers. Its page says
-  so, but its CSV and its JSON don't.
+- If a decided proposal's list wasn't kept, its ranges' `tested` follows today's test numbers too. The
+  ranges' JSON and CSV don't say so.
 - A list is in the order of its numbers as text, so 011 comes before 1.
 - If any test number is added or removed while a reviewer reads a page, they have to reload it
   before they can approve.

@@ -9,6 +9,10 @@ change, stored or not, and every rule that no call would reach.
 An open proposal's list follows today's test numbers. A decision fixes it: from then on the page, the
 CSV and the JSON give the list as it stood, with its count of test numbers and `test_numbers_version`.
 
+A proposal that was decided by a build from before kept lists still follows today's test numbers. Its
+page says so, its list's CSV has a name that ends in `-not-kept.csv`, and its JSON has `is_list_kept`
+false. That field is true for other decided proposals, and null for open ones.
+
 ## Running it
 
     stet build
@@ -137,7 +141,7 @@ cookie from `POST /login`. There are also `/logout`, `/forgot`, `/password` and 
 | `GET /proposals/:id` | All | A proposal's page |
 | `GET /proposals/:id/changes.csv` | All | Its changed test numbers |
 | `GET /proposals/:id/ranges.csv` | All | Its ranges |
-| `GET /api/proposals/:id` | All | Its status, `restore`, edits, proposed rules and changed test numbers |
+| `GET /api/proposals/:id` | All | Its status, `restore`, edits, proposed rules, changed test numbers and `is_list_kept` |
 | `GET /api/proposals/:id/ranges` | All | Its `base`, `ranges` and `unreachable` rules |
 | `POST /api/proposals` | Administrators | Propose, with `title`, `base`, and `edits` or `restore` |
 | `POST /api/previews` | Administrators | With `base`, and `edits` or `restore`, the `changes`, `ranges` and `unreachable` that the proposal would have. It stores nothing |
@@ -224,7 +228,9 @@ Proved of a desk's whole history, however many changes it has had:
 - A kept list has exactly the test numbers, stored at the moment of the decision, that the proposal
   would change from its own base. Their labels and routes, the count and the version are right too.
 - A decided proposal shows its kept list, whatever has happened since. One that was decided by a build
-  from before kept lists has none, so its list follows today's test numbers. Only its page says so.
+  from before kept lists has none, so its list follows today's test numbers. The JSON's `is_list_kept`
+  is false, and the list's file name ends in `-not-kept.csv`, in just that case. That its page says so
+  is only tested.
 
 Proved of today's routes and mail:
 - A reviewer can approve a proposal just when it's open, is somebody else's and has a current base,

@@ -44,7 +44,8 @@ fn download(_: SignedIn<Text>, request: Request, id: Str) -> Response {
       sheet.end_row()
     }
 
-    sheets.download("proposal-{id}-revision-{shown.proposal.base}.csv", sheet)
+    warning = if shown.is_kept == some(false) { "-not-kept" } else { "" }
+    sheets.download("proposal-{id}-revision-{shown.proposal.base}{warning}.csv", sheet)
   })
 }
 

@@ -110,8 +110,8 @@ fn restore_note(shown: Review) -> Html {
 }
 
 fn list_note(shown: Review) -> Html {
-  if shown.proposal.decision is none { return "" }
-  if shown.is_kept {
+  is_kept = shown.is_kept else return ""
+  if is_kept {
     return "<p>This is the list as it stood when the proposal was decided.</p>"
   }
 

@@ -178,6 +178,7 @@ data ProposalView {
   base: Int,
   restore: Int?,
   test_numbers_version: Int,
+  is_list_kept: Bool?,
   edits: List<Edit>,
   rules: List<Rule>,
   changes: List<ChangeView>,
@@ -200,6 +201,8 @@ fn ChangeView.of(change: Change) -> ChangeView {
 
 fn show(_: SignedIn<Text>, request: Request, id: Str) -> ProposalView {
   database.read(request, state => {
+    claim if succeeds { result.is_list_kept == state.is_list_kept(id) }
+
     found = review.of(state, id)
     ProposalView {
       id,
@@ -208,6 +211,7 @@ fn show(_: SignedIn<Text>, request: Request, id: Str) -> ProposalView {
       base: found.proposal.base,
       restore: found.proposal.restore,
       test_numbers_version: found.list.test_numbers_version,
+      is_list_kept: found.is_kept,
       edits: found.proposal.edits,
       rules: found.proposal.rules,
       changes: found.list.changes.map(ChangeView.of),

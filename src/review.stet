@@ -8,7 +8,8 @@ import ./state { database, State }
 import ./survey { Survey }
 import ./turns
 
-// `is_kept` says that `list` was saved with the decision, and isn't for today's test numbers.
+// `is_kept` is none while it's open, and then says whether `list` was saved with the decision. Any
+// other list is for today's test numbers.
 pub data Review {
   id: Text,
   proposal: Proposal,
@@ -16,7 +17,7 @@ pub data Review {
   current_revision: Int,
   base_rules: List<Rule>,
   list: ChangeList,
-  is_kept: Bool,
+  is_kept: Bool?,
 }
 
 pub fn of(state: State, id: Str) -> Review {
@@ -34,11 +35,13 @@ pub fn of(state: State, id: Str) -> Review {
   // A decided proposal shows the list that was kept, if there is one. Any other shows today's.
   claim if succeeds {
     if result.proposal.decision is not none and state.kept_lists.row(id) is some(kept) {
-      result.is_kept and result.list == kept
+      result.list == kept
     } else {
-      not result.is_kept and state.is_current_list(result.proposal, result.list)
+      state.is_current_list(result.proposal, result.list)
     }
   }
+
+  claim if succeeds { result.is_kept == state.is_list_kept(id) }
 
   proposal = error.found(state.proposals.get(id))
   base_rules = state.rules_at(proposal.base) else panic("a proposal's base is a revision")
@@ -49,7 +52,7 @@ pub fn of(state: State, id: Str) -> Review {
     status: proposal.status(state.current_revision()),
     current_revision: state.current_revision(),
     base_rules,
-    is_kept: kept is not none,
+    is_kept: proposal.decision.map(_ => kept is not none),
     list: kept else state.current_list(proposal),
   }
 }
@@ -94,6 +97,6 @@ pub proof fn a_decided_list_stays(earlier: State, now: State, id: Str) {
   require now.follows(earlier)
   claim if of(earlier, id) returns first and of(now, id) returns later {
     (if first.proposal.decision is not none { later.is_kept == first.is_kept })
-      and if first.is_kept { later.list == first.list }
+      and if first.is_kept == some(true) { later.list == first.list }
   }
 }
