@@ -17,6 +17,7 @@ import ./accounts
 import ./changes_sheet
 import ./decisions
 import ./desk_page
+import ./impact
 import ./layout
 import ./mail_settings { MailSettings }
 import ./notices
@@ -27,7 +28,9 @@ import ./proposal_page
 import ./proposals
 import ./revisions
 import ./state { database, State }
+import ./survey
 import ./test_numbers
+import ./turns
 
 // No other route can approve without the form that says which list was read.
 claim never uses State.approve except [decisions.approve]
@@ -35,9 +38,12 @@ claim never uses State.approve except [decisions.approve]
 // No route can change an owner's standing, since staff can only change those of a lower rank.
 claim never uses members.allowed_by_app except [owner.install]
 
-// Apart from links for choosing a password, the only mail is a notice, whose claims say who gets
-// it.
+// Apart from password links, the only mail is a notice, whose claims say who gets it.
 claim never uses mail.Transport except [notices.send, password_reset.mail_codes]
+
+// Only a decision works out a list or ranges without waiting for its turn.
+claim before impact.changes inside turns.wait_for, State.approve, State.reject { true }
+claim before survey.of inside turns.wait_for { true }
 
 const member_options = members.Options { names: :confirmed_emails, token_transport: :cookie }
 
