@@ -59,8 +59,8 @@
   of the list that the page shows, kept or not.
 - The page has the ranges above the form for deciding. The line that says who has decided stays at
   the top. If the desk gave up, the page doesn't link to the ranges' CSV.
-- A crowd of requests for pages, ranges and previews is served a few at a time. Being too busy is a
-  503, which is never shown as giving up.
+- A crowd of requests for proposals' pages, JSON, ranges and downloads, and for previews, is served a
+  few at a time, from one queue. Being too busy is a 503, which is never shown as giving up.
 - A preview takes no `title`, and refuses one as it does any unknown field.
 - A rejection keeps the list against the proposal's own base, even if that's out of date. Its test
   numbers are those stored as it's saved, which may not be the ones that the reviewer read.

@@ -126,9 +126,10 @@ are counted and not timed, so they depend only on the plans. The steps take abou
 dozen long rules that are mostly `X` take too many. `ranges` and `unreachable` are then null, the
 ranges' CSV gets 409, and the page says so. The list and the decision work as usual.
 
-Requests that work out ranges take turns, one fewer at a time than there are cores but at least two,
-so that decisions don't wait for them. One that has waited 20 seconds for its turn gets 503. Alone,
-the largest page, with 10,000 ranges and 10,000 changed test numbers, takes about a second and is 17 MB.
+Requests for a proposal's page, JSON, ranges or downloads, and previews, take turns, one fewer at a
+time than there are cores but at least two, so that decisions don't wait for them. One that has waited
+20 seconds for its turn gets 503. Alone, the largest page, with 10,000 ranges and 10,000 changed test
+numbers, takes about a second and is 17 MB.
 
 ## Routes
 
@@ -243,6 +244,8 @@ Proved of today's routes and mail:
   and proposal, the mail's text, and that it arrives are only tested.
 - A preview only reads the store, and sends no mail. That it's for administrators alone, and has what
   the proposal would have, is only tested.
+- Only a decision works out a list or ranges without waiting for its turn. How soon a decision is
+  answered in a crowd is only tested, in test/crowded.sh.
 - Every route needs a sign-in, apart from `/login`, `/forgot`, `/password` and `/healthz`. The routes
   under `/api/people` never give anyone the owner's role. That they're for the owner alone is only
   tested.

@@ -6,13 +6,15 @@ import server/sheets
 import server/verbs { Verbs }
 import ./review
 import ./routing { Route }
-import ./state { database }
+import ./state { database, State }
 import ./survey { TestedRange }
 import ./turns
 
 pub fn add_routes(edit router: http.Router<Text>) {
-  router.read("GET /proposals/:id/changes.csv", download)
-  router.with(turns.options, slow => slow.read("GET /proposals/:id/ranges.csv", download_ranges))
+  router.with(turns.options, slow => {
+    slow.read("GET /proposals/:id/changes.csv", download)
+    slow.read("GET /proposals/:id/ranges.csv", download_ranges)
+  })
 }
 
 const route_columns: List<Text> = [
@@ -26,27 +28,29 @@ const range_columns: List<Text> =
   ["pattern", "is_whole", "count", "tested", "example"] + route_columns
 
 fn download(_: SignedIn<Text>, request: Request, id: Str) -> Response {
-  database.read(request, state => {
-    claim before sheets.download(name, _) {
-      name.ends_with("-not-kept.csv") == (state.is_list_kept(id) == some(false))
-    }
+  turns.wait_for(() => database.read(request, state => list_download(state, id)))
+}
 
-    shown = review.of(state, id)
+fn list_download(state: State, id: Str) -> Response {
+  claim before sheets.download(name, _) {
+    name.ends_with("-not-kept.csv") == (state.is_list_kept(id) == some(false))
+  }
 
-    // `:words` stops a spreadsheet from dropping a number's leading zeros, or running a label.
-    var sheet = csv.Writer.for_people(',', List.filled(columns.size, csv.ColumnFormat.words))
-    sheet.write_row(columns)
-    for change in shown.list.changes {
-      sheet.write_cell(change.tested.number)
-      sheet.write_cell(change.tested.label)
-      write_route(edit sheet, change.before)
-      write_route(edit sheet, change.after)
-      sheet.end_row()
-    }
+  shown = review.of(state, id)
 
-    warning = if shown.is_kept == some(false) { "-not-kept" } else { "" }
-    sheets.download("proposal-{id}-revision-{shown.proposal.base}{warning}.csv", sheet)
-  })
+  // `:words` stops a spreadsheet from dropping a number's leading zeros, or running a label.
+  var sheet = csv.Writer.for_people(',', List.filled(columns.size, csv.ColumnFormat.words))
+  sheet.write_row(columns)
+  for change in shown.list.changes {
+    sheet.write_cell(change.tested.number)
+    sheet.write_cell(change.tested.label)
+    write_route(edit sheet, change.before)
+    write_route(edit sheet, change.after)
+    sheet.end_row()
+  }
+
+  warning = if shown.is_kept == some(false) { "-not-kept" } else { "" }
+  sheets.download("proposal-{id}-revision-{shown.proposal.base}{warning}.csv", sheet)
 }
 
 fn download_ranges(_: SignedIn<Text>, request: Request, id: Str) -> Response {

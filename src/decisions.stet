@@ -29,7 +29,7 @@ fn approve(caller: SignedIn<Text>, request: Request, id: Str, form: Approval) ->
   }
 
   seen = Grounds { revision: form.base, test_numbers_version: form.test_numbers_version }
-  known = route_ahead(request, id)
+  known = route_ahead(caller, request, id)
   database.write(request, caller, (state, tx) => {
     access.permit(tx, :decide)
     state.approve(id, seen, decision(tx, :approved, form.comment), known)
@@ -40,7 +40,7 @@ fn approve(caller: SignedIn<Text>, request: Request, id: Str, form: Approval) ->
 data Rejection is http.Form { comment: Text = "" }
 
 fn reject(caller: SignedIn<Text>, request: Request, id: Str, form: Rejection) -> Response {
-  known = route_ahead(request, id)
+  known = route_ahead(caller, request, id)
   database.write(request, caller, (state, tx) => {
     access.permit(tx, :decide)
     state.reject(id, decision(tx, :rejected, form.comment), known)
@@ -51,7 +51,9 @@ fn reject(caller: SignedIn<Text>, request: Request, id: Str, form: Rejection) ->
 // The largest list takes about a second, which is all the time that a change is given, and other
 // writers would wait for it. So the routing is done first, and the change does only what's new
 // since.
-fn route_ahead(request: Request, id: Str) -> KnownRoutes {
+fn route_ahead(caller: SignedIn<Text>, request: Request, id: Str) -> KnownRoutes {
+  // This takes no turn, so it isn't for someone whom the change is going to refuse.
+  if not access.may(caller.role, :decide) { return KnownRoutes.empty() }
   database.read(request, state => {
     proposal = state.proposals.get(id) else return KnownRoutes.empty()
     base_rules = state.rules_at(proposal.base) else panic("a proposal's base is a revision")

@@ -25,8 +25,10 @@ pub fn add_routes(edit router: http.Router<Text>) {
     group.with(turns.options, slow => slow.read("POST /api/previews", preview))
   })
 
-  router.read("GET /api/proposals/:id", show)
-  router.with(turns.options, slow => slow.read("GET /api/proposals/:id/ranges", show_ranges))
+  router.with(turns.options, slow => {
+    slow.read("GET /api/proposals/:id", show)
+    slow.read("GET /api/proposals/:id/ranges", show_ranges)
+  })
 }
 
 // This and a preview have either `edits` or `restore`.
@@ -200,23 +202,25 @@ fn ChangeView.of(change: Change) -> ChangeView {
 }
 
 fn show(_: SignedIn<Text>, request: Request, id: Str) -> ProposalView {
-  database.read(request, state => {
-    claim if succeeds { result.is_list_kept == state.is_list_kept(id) }
+  turns.wait_for(() => database.read(request, state => ProposalView.of(state, id)))
+}
 
-    found = review.of(state, id)
-    ProposalView {
-      id,
-      title: found.proposal.title,
-      status: found.status,
-      base: found.proposal.base,
-      restore: found.proposal.restore,
-      test_numbers_version: found.list.test_numbers_version,
-      is_list_kept: found.is_kept,
-      edits: found.proposal.edits,
-      rules: found.proposal.rules,
-      changes: found.list.changes.map(ChangeView.of),
-    }
-  })
+fn ProposalView.of(state: State, id: Str) -> ProposalView {
+  claim if succeeds { result.is_list_kept == state.is_list_kept(id) }
+
+  found = review.of(state, id)
+  ProposalView {
+    id,
+    title: found.proposal.title,
+    status: found.status,
+    base: found.proposal.base,
+    restore: found.proposal.restore,
+    test_numbers_version: found.list.test_numbers_version,
+    is_list_kept: found.is_kept,
+    edits: found.proposal.edits,
+    rules: found.proposal.rules,
+    changes: found.list.changes.map(ChangeView.of),
+  }
 }
 
 data RangesView { base: Int, ranges: List<RangeView>?, unreachable: List<Unreachable>? }

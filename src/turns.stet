@@ -1,5 +1,5 @@
-// Requests that work out ranges take turns, so that a crowd of them can't fill the memory, or hold
-// up a decision, whose list needs one of the same helper threads.
+// Requests that work out a list or ranges take turns, so that a crowd of them can't fill the
+// memory, or hold up a decision, whose list needs one of the same helper threads.
 import cores
 import error
 import server/http
