@@ -50,8 +50,8 @@
 - A rule strips, and then prepends.
 - A pattern whose brackets cover a digit twice is refused even if the rule already has that pattern, or
   a later edit replaces it. A `change` that leaves the pattern out keeps it.
-- Every proposal keeps its whole plan in memory for good, even if it's rejected. With 512 MB, about
-  1,000 proposals of 1,000 rules fill the desk, which refuses new ones until it's given more memory.
+- A full desk may refuse decisions and large pages as well as new proposals, until it's restarted with
+  more memory. README.md has the figures. It can still be handed over.
 - A proposal may be made against any revision. If that isn't the current one, it starts out of date.
 - A number isn't listed if a different rule would send it to the same place with the same digits.
 - Ranges and unreachable rules aren't saved. They're worked out at each reading, from the proposal's

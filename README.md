@@ -27,6 +27,7 @@ false. That field is true for other decided proposals, and null for open ones.
 | `SMTP` | A relay's `HOST:PORT`, or `log` to print mail instead of sending it. Required |
 | `SMTP_LOGIN` | `user:password@HOST`, if the relay needs a login |
 | `HOST`, `PORT`, `DATA` | Where it listens and keeps its data: `127.0.0.1`, `8080` and `data` by default |
+| `STET_MEMORY` | Its memory limit, such as `1G`. By default it's the container's, or else all of the machine's memory. See "When the desk is full" |
 | `STET_BEHIND_PROXY` | Set it to `https` when a proxy with TLS is in front |
 
 To hand the desk over, restart it with another `OWNER_EMAIL`. Before it answers any request, it shuts
@@ -158,14 +159,38 @@ cookie from `POST /login`. There are also `/logout`, `/forgot`, `/password` and 
 | `PUT /api/people/:id` | The owner | Set someone's `role` and `is_active` |
 
 A plan can have 1,000 rules, a proposal 2,000 edits, and the desk 10,000 test numbers. A number or a
-pattern can have 32 digits, and a request's body 2 MB. Every proposal stays in memory, and takes about
-0.3 MB if its plan has 1,000 ordinary rules.
+pattern can have 32 digits, and a request's body 2 MB.
 
-So does every decided proposal's list. The largest has 10,000 changed numbers with the longest labels,
-names and digits, and takes about 10 MB of memory and 9 MB in the data folder. With 512 MB, about 25
-of those fill the desk. A decision whose list doesn't fit is refused, and the proposal stays open.
 Once a list has been kept, a build from before kept lists refuses to open the data. So does a build
 from before `restore`, once a proposal has used it.
+
+## When the desk is full
+
+Every proposal stays in memory for good, with its edits and its whole plan, even if it's rejected. So
+does every decided proposal's list. The desk is full when these take three quarters of its memory
+limit. With `STET_MEMORY=512M` and 10,000 test numbers, each of these was measured to fill it:
+
+| What was stored | How many | About, for each |
+|-|-|-|
+| Open proposals of one edit to a plan of 1,000 ordinary rules | 1,090 | 0.35 MB |
+| Open proposals that insert 1,000 ordinary rules | 520 | 0.7 MB |
+| Open restores of 2,000 edits, between plans of 1,000 ordinary rules | 390 | 1 MB |
+| Open proposals that insert 1,000 rules with the longest names and patterns | 170 | 2.2 MB |
+| Decisions whose lists have 10,000 numbers, with the longest labels, names and digits | 28 | 13 MB |
+
+A full desk fails in more ways than one:
+- A new proposal gets 507.
+- So does approving or rejecting one, though a large list may get 503 or 500 instead. The proposal
+  stays open. Decisions with large lists can fail while there's still room for proposals.
+- A proposal with a large list, such as 10,000 changed test numbers, may get 503 for its page, its JSON
+  and its downloads.
+
+Nothing that was saved is lost. Signing in, the front page, reading the plan and looking up a number
+still work. The log warns when half of the memory is used, and again when it's nearly full.
+
+To get going again, restart the desk with a higher limit, such as `STET_MEMORY=1G`, on a machine or in
+a container that has that much. Keep that setting from then on, and send the refused requests again. A
+restart with the same limit doesn't cure it, and nor does rejecting proposals, since none is removed.
 
 ## What's proved, and what's tested
 
@@ -278,4 +303,5 @@ Only tested:
   with ten requests at once, in test/intricate.sh, and data from older builds, in test/older_data.sh
   and test/older_patterns.sh.
 
-`SMTP_LOGIN` has been tried by hand against a small local relay with STARTTLS, but not a hosted one.
+A full desk has only been measured by hand. `SMTP_LOGIN` has been tried by hand against a small local
+relay with STARTTLS, but not a hosted one.
