@@ -1,10 +1,7 @@
 # Notes
 
 ## Open questions about the spec
-- Should re-evaluating a proposal that restores a revision write new edits for it? The ticket doesn't
-  say, and rule 5 says that a proposal keeps its edits. So it keeps them, and re-evaluating is refused
-  unless they still give just that revision's rules (rule 14). Usually they won't, and an
-  administrator has to propose the same `restore` again, on the current revision.
+There are none.
 
 ## Rules that must always hold
 1. A number goes where the first rule that matches it says, and is unrouted if none does. A pattern
@@ -41,8 +38,9 @@
   page shows who did.
 - Edits refer to rules by name, even if another rule has since taken that name. Re-evaluating makes
   the same edits to the current revision, and is refused if one of them no longer applies.
-- Re-evaluating a proposal that restores a revision also gets 409 if its edits would now give other
-  rules, or if the current revision already has that revision's rules.
+- A proposal that restores a revision keeps its edits, since new ones would silently undo whatever was
+  approved meanwhile. Re-evaluating it also gets 409 if they would now give other rules, or if the
+  current revision already has that revision's rules.
 - When restoring, two rules are alike only if every field is, and a pattern is compared as it was
   written, so `N` isn't `[2-9]`. A rule that differs is removed and inserted again. If the alike rules
   are in different orders, more of them may be moved than is needed.
