@@ -134,7 +134,6 @@ fn has_repeat(inside: [u8]) -> Bool {
 
   var seen: DigitSet = [false; 10], at = 0
   while at < inside.size {
-    invariant 0 <= at <= inside.size
     invariant inside.get(at) != some('-') and inside.get(at - 1) != some('-')
     invariant every d in 0..10 { seen[d] == is_listed_before(inside, at, '0' + d) }
     invariant every j in 0..at { not repeats(inside, j) }
