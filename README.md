@@ -277,9 +277,9 @@ Proved of today's routes and mail:
 - The desk serves no request until it has dealt with `OWNER_EMAIL`. That step shuts out every owner
   but the named one, and nobody else. Finding or adding the named owner is only tested.
 
-The proofs rely on the server library's store, sign-in and job queue. Those about restoring and about
-a desk's history assume that this build's rules have held since the desk was empty. Data from an older
-build is only tested.
+The proofs rely on the server library's store, sign-in and job queue. Those about which edits are
+accepted, about restoring and about a desk's history assume that the store's rules have held since the
+desk was empty. Data from an older build is only tested.
 
 Where a rule says that something can be done, the proof shows that the desk's own check allows it. That
 the request then succeeds, and saves just what was sent, is only tested, and a full desk may refuse it.

@@ -44,6 +44,7 @@ claim never uses mail.Transport except [notices.send, password_reset.mail_codes]
 // Only a decision works out a list or ranges without waiting for its turn.
 claim before impact.changes inside turns.wait_for, State.approve, State.reject { true }
 claim before survey.of inside turns.wait_for { true }
+claim never uses impact.KnownRoutes.of except [decisions.approve, decisions.reject]
 
 const member_options = members.Options { names: :confirmed_emails, token_transport: :cookie }
 
