@@ -2,8 +2,9 @@ import tasks
 import server/scenarios { anonymous, kill, start }
 import ./scenes {
   approve_as_read, change_standing, changed_numbers, first_edits, join, log_in, open_desk,
-  request_reevaluation, seen_by, status_of, submit, try_submit, with_server,
+  request_reevaluation, seen_by, status_of, submit, try_submit, with_server, publish, change_lines,
 }
+import ./surveyed { insertion, open_with_services, range_lines, remove_services }
 
 with scenarios
 
@@ -221,5 +222,48 @@ test "a proposal whose edits no longer apply stays out of date, and can be rejec
     expect refused.status() == 409 and refused.contains("Edit 2 doesn't apply to revision 2")
     expect status_of(rex, id) == "out_of_date"
     expect rex.post("/proposals/{id}/reject", "", :form).status() == 303
+  })
+}
+
+test "a re-evaluated change overrides the fields that it gives, and keeps other people's changes" {
+  with_server(() => {
+    (ada, rex) = open_with_services()
+    id = submit(ada, 2, `{"op":"change","name":"services","destination":{"trunk":"backup"}}`)
+    rival = `{"op":"change","name":"services","prepend":"1","destination":{"trunk":"carrier"}}`
+    publish(ada, rex, 2, rival)
+
+    expect request_reevaluation(rex, id).status() == 303
+    expect change_lines(rex.get("/api/proposals/{id}"))
+      == [`411: {"trunk":"carrier"} 1411 to {"trunk":"backup"} 1411`]
+  })
+}
+
+test "a re-evaluated edit follows its rule's name, even to a new rule" {
+  with_server(() => {
+    (ada, rex) = open_with_services()
+    id = submit(ada, 2, remove_services)
+    new_services = insertion("services", "5XX", `"destination":{"extension":"200"}`)
+    publish(ada, rex, 2, "{remove_services},{new_services}")
+
+    expect request_reevaluation(ada, id).status() == 303 and changed_numbers(rex, id).is_empty()
+    shown = rex.get("/api/proposals/{id}/ranges")
+    expect range_lines(shown) == ["5XX true 100 500 services unrouted 0"]
+    expect shown.text_at("ranges.0.before.destination.extension") == "200"
+  })
+}
+
+test "a proposal that doesn't exist gets 404, unless the caller's role is refused first" {
+  with_server(() => {
+    (ada, rex) = open_with_services()
+    for (verb, form) in [("approve", "base=2&test_numbers_version=1"), ("reject", "")] {
+      expect ada.post("/proposals/nothing/{verb}", form, :form).status() == 403
+      expect rex.post("/proposals/nothing/{verb}", form, :form).status() == 404
+    }
+
+    expect request_reevaluation(log_in("owner"), "nothing").status() == 403
+    expect request_reevaluation(ada, "nothing").status() == 404
+    for file in ["", "/changes.csv", "/ranges.csv"] {
+      expect rex.get("/proposals/nothing{file}").status() == 404
+    }
   })
 }

@@ -3,7 +3,7 @@ import ./scenes {
   approve_as_read, changed_numbers, first_edits, join, open_desk, submit, try_preview, try_submit,
   with_server,
 }
-import ./surveyed { insertion, open_with_plan, range_lines, to_pstn }
+import ./surveyed { insertion, open_with_plan, open_with_services, range_lines, to_pstn }
 
 with scenarios
 
@@ -136,6 +136,50 @@ test "brackets that cover each digit once stand for one digit" {
     ] {
       shown = try_preview(ada, 0, insertion("sales", text, to_pstn))
       expect shown.int_at("ranges.size") == 1 and shown.text_at("ranges.0.count") == "{count}"
+    }
+  })
+}
+
+test "of several faults, the base is reported first, then `restore`, the brackets and the edits" {
+  with_server(() => {
+    (ada, _) = open_with_services()
+    remove_fax = `{"op":"remove","name":"fax"}`
+    add_sales = insertion("sales", "4[10-19]", `"destination":{"extension":"100"}`)
+    three = "{remove_fax},{add_sales}," + `{"op":"change","name":"sales","pattern":"41X"}`
+
+    expect refusal_of(ada, "\"base\":9,\"restore\":1,\"edits\":[{three}]").text_at("message")
+      == "base: isn't a revision"
+    expect refusal_of(ada, "\"base\":2,\"restore\":1,\"edits\":[{three}]").text_at("message")
+      == "give either edits or restore, and not both"
+
+    brackets = refusal_of(ada, "\"base\":2,\"edits\":[{three}]")
+    expect brackets.text_at("error") == "bad_edit"
+    expect brackets.text_at("message").starts_with("edits[1]: brackets stand for one digit")
+
+    misfit = refusal_of(ada, "\"base\":2,\"edits\":[{remove_fax}]")
+    expect misfit.text_at("error") == "bad_edit"
+    expect misfit.text_at("message") == "edits[0]: there's no rule of that name"
+  })
+}
+
+// Expects the same 400 for a proposal and a preview that have these JSON fields, and returns it.
+fn refusal_of(by: TestClient, fields: Str) -> scenarios.Reply {
+  refused = by.post("/api/proposals", "\{\"title\":\"Tidy up\",{fields}}")
+  previewed = by.post("/api/previews", "\{{fields}}")
+  expect refused.status() == 400 and previewed.status() == 400 and previewed.body == refused.body
+  refused
+}
+
+test "a rule's name can have 64 letters, and its case matters" {
+  with_server(() => {
+    (ada, _) = open_with_services()
+    for (name, status) in [
+      ("a".repeat(64), 201),
+      ("a".repeat(65), 400),
+      ("Services", 201),
+      ("services", 400),
+    ] {
+      expect try_submit(ada, 2, insertion(name, "5", to_pstn)).status() == status
     }
   })
 }

@@ -4,15 +4,14 @@ import server/scenarios {
 }
 import ./scenes {
   add_fax, approve_as_read, await_mail, changed_numbers, request_reevaluation, status_of, submit,
-  try_restore, with_server,
+  try_restore, with_server, publish, change_lines,
 }
-import ./surveyed { insertion, national_first, open_with_plan, range_lines, to_pstn }
+import ./surveyed {
+  insertion, national_first, open_with_plan, open_with_services, range_lines, remove_services,
+  to_pstn,
+}
 
 with scenarios
-
-fn publish(ada: TestClient, rex: TestClient, base: Int, edits: Str) {
-  expect approve_as_read(rex, submit(ada, base, edits)).status() == 303
-}
 
 fn rules_at(by: TestClient, revision: Int) -> Text {
   by.get("/api/revisions/{revision}").json_at("rules")
@@ -41,17 +40,6 @@ fn open_at_revision_4() -> (TestClient, TestClient) {
     + insertion("local", "9NXXXXXX", "\"strip\":1,{to_pstn}")
   publish(ada, rex, 3, edits)
   (ada, rex)
-}
-
-fn change_lines(shown: Reply) -> List<Text> {
-  List.filled_by(shown.int_at("changes.size"), i => {
-    calls = ["changes.{i}.before", "changes.{i}.after"].map(path => {
-      if shown.json_at(path) == "null" { return "unrouted" }
-      "{shown.json_at("{path}.destination")} {shown.text_at("{path}.digits")}"
-    })
-
-    "{shown.text_at("changes.{i}.number")}: {calls.join(" to ")}"
-  })
 }
 
 fn expect_no_trace(work: fn()) {
@@ -213,5 +201,42 @@ test "a restore is re-evaluated if its edits still restore the revision" {
     expect approve_as_read(rex, id).status() == 409
     expect request_reevaluation(ada, id).status() == 303
     expect approve_as_read(rex, id).status() == 303 and rules_at(rex, 4) == rules_at(rex, 1)
+  })
+}
+
+test "an `edits` or a `restore` that's null counts as left out, and a preview takes no title" {
+  with_server(() => {
+    (ada, rex) = open_with_services()
+    for (edits, restore) in [("null", "1"), ("[{remove_services}]", "null")] {
+      fields = "\"base\":2,\"edits\":{edits},\"restore\":{restore}"
+      titled = "\{\"title\":\"Tidy up\",{fields}}"
+      created = ada.post("/api/proposals", titled)
+      expect created.status() == 201
+      id = created.text_at("id")
+      shown = rex.get("/api/proposals/{id}")
+      expect shown.json_at("edits") == "[{remove_services}]" and shown.json_at("restore") == restore
+      expect changed_numbers(rex, id) == ["411"]
+
+      previewed = ada.post("/api/previews", "\{{fields}}")
+      expect previewed.status() == 200 and previewed.json_at("changes") == shown.json_at("changes")
+      expect ada.post("/api/previews", titled).status() == 400
+    }
+  })
+}
+
+test "re-evaluating a restore reports a decision first, and then an edit that doesn't apply" {
+  with_server(() => {
+    (ada, rex) = open_with_services()
+    id = try_restore(ada, 2, 1).text_at("id")
+
+    // Revision 3 also has revision 1's rules already, which would be refused in other words.
+    publish(ada, rex, 2, remove_services)
+    misfit = request_reevaluation(ada, id)
+    expect misfit.status() == 409
+    expect misfit.contains("Edit 1 doesn't apply to revision 3: there's no rule of that name.")
+
+    expect rex.post("/proposals/{id}/reject", "", :form).status() == 303
+    decided = request_reevaluation(ada, id)
+    expect decided.status() == 409 and decided.contains("This proposal has already been decided.")
   })
 }

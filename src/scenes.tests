@@ -135,3 +135,18 @@ pub fn approve_as_read(by: TestClient, id: Str) -> Reply {
 pub fn request_reevaluation(by: TestClient, id: Str) -> Reply {
   by.post("/proposals/{id}/reevaluate", "", :form)
 }
+
+pub fn publish(ada: TestClient, rex: TestClient, base: Int, edits: Str) {
+  expect approve_as_read(rex, submit(ada, base, edits)).status() == 303
+}
+
+pub fn change_lines(shown: Reply) -> List<Text> {
+  List.filled_by(shown.int_at("changes.size"), i => {
+    calls = ["changes.{i}.before", "changes.{i}.after"].map(path => {
+      if shown.json_at(path) == "null" { return "unrouted" }
+      "{shown.json_at("{path}.destination")} {shown.text_at("{path}.digits")}"
+    })
+
+    "{shown.text_at("changes.{i}.number")}: {calls.join(" to ")}"
+  })
+}

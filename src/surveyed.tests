@@ -1,6 +1,6 @@
 // The desk and the proposals that the tests of ranges and previews share.
 import server/scenarios { Reply, TestClient }
-import ./scenes { approve_as_read, join, submit }
+import ./scenes { approve_as_read, join, publish, submit }
 
 // `rest` is the rule's other fields, as JSON.
 pub fn insertion(name: Str, pattern: Str, rest: Str, before: Str = "") -> Text {
@@ -54,3 +54,15 @@ pub fn range_lines(shown: Reply) -> List<Text> {
     ].join(" ")
   })
 }
+
+// The test numbers are 411 and 911. Revision 1 has `emergency`, and revision 2 adds `services`.
+pub fn open_with_services() -> (TestClient, TestClient) {
+  (ada, rex) = (join("ada", "administrator"), join("rex", "reviewer"))
+  numbers = `{"numbers":[{"number":"411"},{"number":"911"}]}`
+  expect ada.post("/api/test-numbers", numbers).status() == 204
+  publish(ada, rex, 0, insertion("emergency", "911", `"destination":{"trunk":"psap"}`))
+  publish(ada, rex, 1, insertion("services", "N11", to_pstn))
+  (ada, rex)
+}
+
+pub const remove_services = `{"op":"remove","name":"services"}`

@@ -30,3 +30,13 @@ test "only a reviewer removes a test number" {
     expect ada.get(path).json_at("numbers") == `[{"number":"11","label":""}]`
   })
 }
+
+test "a label can have 100 characters, however many bytes they take" {
+  with_server(() => {
+    ada = join("ada", "administrator")
+    for (count, status) in [(101, 400), (100, 204)] {
+      numbers = "\{\"numbers\":[\{\"number\":\"5\",\"label\":\"{"ë".repeat(count)}\"}]}"
+      expect ada.post(path, numbers).status() == status
+    }
+  })
+}
