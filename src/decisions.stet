@@ -5,7 +5,7 @@ import server/http { Request, Response, SignedIn }
 import server/saved_state { Tx }
 import server/verbs { Verbs }
 import ./access
-import ./edits
+import ./draft
 import ./impact { KnownRoutes }
 import ./notices
 import ./proposal { Comment, Decision, Grounds, Refusal, Verdict }
@@ -75,33 +75,8 @@ fn reevaluate(caller: SignedIn<Text>, request: Request, id: Str) -> Response {
     var proposal = error.found(state.proposals.get(id))
     if proposal.decision is not none { fail Refusal.decided.conflict() }
 
-    current = state.current_revision()
-    if proposal.base != current {
-      base_rules = state.rules_at(current) else panic("the current revision exists")
-      proposal.rules = edits.apply(base_rules, proposal.edits) catch misfit {
-        // The page numbers its edits from 1.
-        fail error.conflict(
-          "Edit {misfit.index + 1} doesn't apply to revision {current}: {misfit.problem.explanation}."
-        )
-      }
-
-      proposal.base = current
-
-      // A proposal keeps its edits, and on another base they may not lead back to its revision.
-      if proposal.restore is some(revision) {
-        if state.rules_at(revision) == some(base_rules) {
-          fail error.conflict(
-            "Revision {current} already has revision {revision}'s rules, so there's nothing to undo."
-          )
-        }
-
-        if not state.restores_what_it_says(proposal) {
-          fail error.conflict(
-            "These edits no longer restore revision {revision}. Propose restoring it again, on revision {current}."
-          )
-        }
-      }
-
+    if proposal.base != state.current_revision() {
+      proposal = draft.reevaluated(state, proposal)
       notices.queue(edit tx, id, proposal)
       state.proposals.put(id, proposal)
     }

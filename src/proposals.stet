@@ -1,5 +1,4 @@
 // The routes by which a program makes a proposal, previews one and reads one.
-import error
 import json { Json }
 import server/http { Created, Reply, Request, Response, SignedIn }
 import server/mail
@@ -7,6 +6,7 @@ import server/saved_state
 import server/verbs { Verbs }
 import ./access
 import ./digits { Number }
+import ./draft { Draft }
 import ./edits { Edit }
 import ./impact { Change, Label }
 import ./notices
@@ -17,7 +17,6 @@ import ./routing { Route, Rule }
 import ./state { database, State }
 import ./survey { RangeView }
 import ./turns
-import ./undo
 
 pub fn add_routes(edit router: http.Router<Text>) {
   router.with(http.Options { max_body: 2_000_000 }, group => {
@@ -65,78 +64,6 @@ fn propose(caller: SignedIn<Text>, request: Request, new: NewProposal) -> Respon
     state.proposals.insert(id, proposal)
     Created(Proposed { id }).respond()
   })
-}
-
-// `rules` is what `edits` make of `base_rules`.
-data Draft { base_rules: List<Rule>, edits: Edits, rules: List<Rule> }
-
-fn Draft.of(state: State, base: RevisionNumber, sent: Edits?, restore: RevisionNumber?) -> Draft {
-  // Any earlier revision that differs from the base can be restored, and no other.
-  claim if restore is some(revision) and state.is_valid() {
-    succeeds
-      == (sent is none
-        and revision < base <= state.revisions.size()
-        and state.plan_at(revision) != state.plan_at(base))
-  }
-
-  claim if succeeds and restore is some(revision) { state.plan_at(revision) == some(result.rules) }
-
-  // Edits that are sent are accepted just when they apply, and no brackets cover a digit twice.
-  claim if restore is none and sent is some(given) and state.is_valid() {
-    succeeds
-      == (state.plan_at(base) is some(plan)
-        and edits.after_all(plan, given) is not none
-        and not edits.has_overlap(given))
-  }
-
-  base_rules = error.check_field("base", state.rules_at(base), "isn't a revision")
-  if restore is some(revision) {
-    if sent is not none {
-      fail error.bad_request("give either edits or restore, and not both")
-    }
-
-    earlier = if revision < base { state.rules_at(revision) } else { none }
-    target = error.check_field("restore", earlier, "isn't a revision earlier than the base")
-    return Draft.going_back(base_rules, target)
-  }
-
-  wanted = error.check_field("edits", sent, "is needed, unless restore is given")
-  refuse_blocks(wanted)
-  rules = edits.apply(base_rules, wanted) catch misfit {
-    fail error.bad_request("edits[{misfit.index}]: {misfit.problem.explanation}", code: "bad_edit")
-  }
-
-  Draft { base_rules, edits: wanted, rules }
-}
-
-// Whoever writes 4[10-19] probably means 410 to 419. This is only for edits as they're sent, and
-// isn't part of `edits.apply`, which also re-evaluates and restores patterns that are already
-// stored.
-fn refuse_blocks(sent: [Edit]) {
-  claim fails == edits.has_overlap(sent)
-
-  for index, wanted in sent {
-    if wanted.given_pattern() is some(given) and given.covers_a_digit_twice() {
-      fail error.bad_request(
-        "edits[{index}]: brackets stand for one digit, and a pair in this pattern covers a digit twice",
-        code: "bad_edit",
-      )
-    }
-  }
-}
-
-fn Draft.going_back(base_rules: List<Rule>, target: List<Rule>) -> Draft {
-  if target == base_rules {
-    fail error.bad_request("restore: the base has the same rules, so there's nothing to undo")
-  }
-
-  // The store's rules are proved for any rows, so they need these checks. They fail instead of
-  // panicking so that the claim on `Draft.of` shows that a desk's own plans always pass them.
-  bug = error.other("the desk's own edits don't restore the plan")
-  written = Edits.of(undo.edits_between(base_rules, target)) else fail bug
-  rules = edits.apply(base_rules, written) catch _ { fail bug }
-  if rules != target { fail bug }
-  Draft { base_rules, edits: written, rules }
 }
 
 data NewPreview is Json {

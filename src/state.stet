@@ -159,7 +159,7 @@ fn State.is_evaluated(self, proposal: Proposal) -> Bool {
   (edits.apply(base_rules, proposal.edits) catch _ { return false }) == proposal.rules
 }
 
-pub fn State.restores_what_it_says(self, proposal: Proposal) -> Bool {
+fn State.restores_what_it_says(self, proposal: Proposal) -> Bool {
   revision = proposal.restore else return true
   revision < proposal.base and @rules_at(revision) == some(proposal.rules)
 }
