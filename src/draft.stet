@@ -5,7 +5,7 @@ import ./edits { Edit }
 import ./proposal { Edits, Proposal, RevisionNumber }
 import ./routing { Rule }
 import ./state { State }
-import ./undo
+import ./restore_edits
 
 // `rules` is what `edits` make of `base_rules`.
 pub data Draft { base_rules: List<Rule>, edits: Edits, rules: List<Rule> }
@@ -89,7 +89,7 @@ fn Draft.restoring(take base_rules: List<Rule>, target: [Rule]) -> Draft {
   // The store's rules are proved for any rows, so they need these checks. They fail instead of
   // panicking so that the claim on `Draft.of` shows that a desk's own plans always pass them.
   bug = error.other("the desk's own edits don't restore the plan")
-  written = Edits.of(undo.edits_between(base_rules, target)) else fail bug
+  written = Edits.of(restore_edits.between(base_rules, target)) else fail bug
   rules = edits.apply(base_rules, written) catch _ { fail bug }
   if rules != target { fail bug }
   Draft { base_rules, edits: written, rules }

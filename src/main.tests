@@ -33,8 +33,8 @@ fn set_up_team(name: Str) -> Customer {
 
   reordered = first_edits + `,{"op":"move","name":"office","before":"emergency"}`
   expect try_preview(administrator, 0, reordered).status() == 200
-  going_back = "\{\"base\":{revision + 1},\"restore\":{revision}}"
-  expect administrator.post("/api/previews", going_back).status() == 200
+  restoring = "\{\"base\":{revision + 1},\"restore\":{revision}}"
+  expect administrator.post("/api/previews", restoring).status() == 200
   expect try_restore(administrator, revision + 1, revision).status() == 201
 
   shut_out = `{"role":"reviewer","is_active":false}`

@@ -20,7 +20,7 @@ pub type Edits = List<Edit> where 1 <= it.size <= 2 * edits.max_rules, "must hav
 
 // `rules` is the plan that `edits` make of revision `base`. It's saved, so that what's reviewed and
 // what's approved are the same value. `author` is a member's id. `restore` is the earlier revision
-// that it goes back to, if the desk wrote its edits.
+// that it restores, if the desk wrote its edits.
 pub data Proposal {
   title: Title,
   author: Text,

@@ -1,4 +1,4 @@
-// Going back to an earlier revision, from the proposal to the decision.
+// Restoring an earlier revision, from the proposal to the decision.
 import server/scenarios {
   checkpoint, consistently, kill, Reply, start, stored_rows, TestClient, wait,
 }

@@ -6,7 +6,7 @@ fn plan(letters: Str) -> List<Rule> {
 }
 
 fn steps(base: Str, target: Str) -> Text {
-  edits_between(plan(base), plan(target))
+  between(plan(base), plan(target))
     .map(wanted => match wanted {
       :insert(_) => "+{wanted.rule_name()}"
       :remove(_) => "-{wanted.rule_name()}"
@@ -31,7 +31,7 @@ test "a rule that was changed and moved doesn't move the others" {
 
 test "a pattern is restored as it was written" {
   (base, target) = (trunk_rule("a", "[2-9]11", "pstn"), trunk_rule("a", "N11", "pstn"))
-  expect edits.apply([base], edits_between([base], [target]))[0].pattern.text() == "N11"
+  expect edits.apply([base], between([base], [target]))[0].pattern.text() == "N11"
 }
 
 type Letter = Int where 0 <= it <= 5
@@ -52,7 +52,7 @@ test "the edits make the target, and leave alike rules alone unless their order 
   second: List<Pick>,
 ) {
   (base, target) = (picked(first), picked(second))
-  written = edits_between(base, target)
+  written = between(base, target)
   expect edits.apply(base, written) == target
   expect written.is_empty() == (base == target)
 
@@ -74,6 +74,6 @@ test "a full plan is turned into any other within a proposal's 2,000 edits" {
     [trunk_rule("new", "9XX", "east")] + base[..999],
   )
 
-  written = edits_between(base, target)
+  written = between(base, target)
   expect written.size <= 2_000 and edits.apply(base, written) == target
 }

@@ -1,10 +1,10 @@
-// The edits that take a dial plan back to an earlier one.
+// The edits that the desk writes for a restore. draft.stet says when one is allowed.
 import ./edits { after_all, Edit, Insertion, is_plan, Move, Removal }
 import ./routing { Rule }
 
 // Removals come first, so that the plan never has too many rules on the way. A rule that differs
 // between the two is removed and inserted again.
-pub fn edits_between(base: [Rule], target: [Rule]) -> List<Edit> {
+pub fn between(base: [Rule], target: [Rule]) -> List<Edit> {
   spec are_plans = is_plan(base) and is_plan(target)
   claim if are_plans { after_all(base, result) == some(target) }
   claim result.size <= base.size + target.size
