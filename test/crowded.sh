@@ -4,24 +4,23 @@
 set -e
 . "$(dirname "$0")/support/desk.sh"
 
-base=0
-
-propose() {
-  call ada /api/proposals --json "$1"
-  id=$(cut -d'"' -f4 reply)
-}
-
-approve() {
-  call rex "/proposals/$id/approve" -d "base=$base&test_numbers_version=1" "$@"
-  base=$((base + 1))
+slowest_plan() {
+  awk 'BEGIN {
+    for (i = 0; i < 31; i++) start = start "X"
+    printf "\"edits\":["
+    for (i = 1; i <= 1000; i++) {
+      printf "{\"op\":\"insert\",\"rule\":{\"name\":\"r%d\",\"pattern\":\"%s%d\",", i, start, i < 1000
+      printf "\"destination\":{\"trunk\":\"first\"}}}%s", i < 1000 ? "," : "]"
+    }
+  }'
 }
 
 # Takes how many requests Ada makes at once, their path with ID for the proposal, and curl's options.
 approve_among() {
   count=$1 template=$2
   shift 2
-  propose "{\"title\":\"Next\",\"base\":$base,\"edits\":[
-    {\"op\":\"change\",\"name\":\"r1000\",\"destination\":{\"trunk\":\"next$base\"}}]}"
+  propose $base "\"edits\":[
+    {\"op\":\"change\",\"name\":\"r1000\",\"destination\":{\"trunk\":\"next$base\"}}]"
   url=$URL$(echo "$template" | sed "s/ID/$id/")
   crowd=
   for i in $(seq "$count"); do
@@ -29,7 +28,8 @@ approve_among() {
     crowd="$crowd $!"
   done
   sleep 0.2
-  approve --max-time 5
+  approve "$id" $base 1 --max-time 5
+  base=$((base + 1))
   for request in $crowd; do wait "$request"; done
 }
 
@@ -43,22 +43,10 @@ expect_whole_lists() {
   done
 }
 
-start
-call owner /login -d "email=$OWNER_EMAIL&password=$OWNER_PASSWORD"
-join ada administrator
-join rex reviewer
-printf '{"numbers":[%s]}' "$(seq -f '{"number":"%031.0f0"}' -s, 10000)" >body
-call ada /api/test-numbers --json @body
-awk 'BEGIN {
-  for (i = 0; i < 31; i++) start = start "X"
-  printf "{\"title\":\"First\",\"base\":0,\"edits\":["
-  for (i = 1; i <= 1000; i++) {
-    printf "{\"op\":\"insert\",\"rule\":{\"name\":\"r%d\",\"pattern\":\"%s%d\",", i, start, i < 1000
-    printf "\"destination\":{\"trunk\":\"first\"}}}%s", i < 1000 ? "," : "]}"
-  }
-}' >body
-propose @body
-approve
+open_desk
+add_test_numbers "$(seq -f '{"number":"%031.0f0"}' -s, 10000)"
+publish 0 "$(slowest_plan)" 1
+base=1
 
 # A fast machine gets through 40 in five seconds, even if the approval has to wait for them all.
 for size in 40 100; do
@@ -72,5 +60,4 @@ done
 approve_among 100 /proposals/ID/reject -d comment=
 for i in $(seq "$count"); do [ "$(cat "status$i")" = 403 ]; done
 
-kill $server
-wait $server
+stop

@@ -5,7 +5,7 @@ set -e
 . "$(dirname "$0")/support/desk.sh"
 
 # Takes how many places repeat, how many of them have rules, and how many broad rules come after.
-propose() {
+intricate_plan() {
   awk -v half="$1" -v twins="$2" -v broad="$3" '
     function xs(n, text) { while (n-- > 0) text = text "X"; return text }
     function insert(name, pattern) {
@@ -14,22 +14,20 @@ propose() {
       comma = ","
     }
     BEGIN {
-      printf "{\"title\":\"Intricate\",\"base\":0,\"edits\":["
+      printf "\"edits\":["
       for (i = 0; i < twins; i++) for (d = 0; d < 10; d++) {
         part = xs(i) d xs(half - 1 - i)
         insert("twin" i "-" d, xs(32 - 2 * half) part part)
       }
       for (i = 0; i < broad; i++) insert("broad" i, sprintf("%03d", i) xs(29))
-      printf "]}"
-    }' >body
-  call ada /api/proposals --json @body
-  id=$(cut -d'"' -f4 reply)
+      printf "]"
+    }'
 }
 
-check() {
+expect_giving_up() {
   call rex "/proposals/$id" --max-time 3
   expect_count 1 "The ranges couldn't be worked out. Numbers that aren't listed may change too."
-  call rex "/proposals/$id/ranges.csv" --max-time 3 2>/dev/null | grep '^409 '
+  expect_refusal 409 call rex "/proposals/$id/ranges.csv" --max-time 3
   expect_count 1 'overlap too intricately'
   call rex "/api/proposals/$id/ranges" --max-time 3
   expect_count 1 '^{"base":0,"ranges":null,"unreachable":null}$'
@@ -45,15 +43,11 @@ check() {
   for i in $(seq 10); do cmp alone "crowded$i"; done
 }
 
-start
-call owner /login -d "email=$OWNER_EMAIL&password=$OWNER_PASSWORD"
-join ada administrator
-join rex reviewer
+open_desk
 
-propose 16 16 0
-check
-propose 5 4 950
-check
+propose 0 "$(intricate_plan 16 16 0)"
+expect_giving_up
+propose 0 "$(intricate_plan 5 4 950)"
+expect_giving_up
 
-kill $server
-wait $server
+stop

@@ -5,43 +5,32 @@ set -e
 . "$(dirname "$0")/support/desk.sh"
 
 # Takes a base and a trunk. After revision 0, it begins by removing every rule, last first.
-propose() {
+largest_plan() {
   awk -v base="$1" -v trunk="$2" 'BEGIN {
     for (i = 0; i < 31; i++) start = start "[0123456789]"
-    printf "{\"title\":\"Use %s\",\"base\":%d,\"edits\":[", trunk, base
+    printf "\"edits\":["
     if (base > 0) for (i = 1000; i >= 1; i--) printf "{\"op\":\"remove\",\"name\":\"%064d\"},", i
     for (i = 1; i <= 1000; i++) {
       printf "{\"op\":\"insert\",\"rule\":{\"name\":\"%064d\",\"pattern\":\"%s%d\",", i, start, i < 1000
-      printf "\"prepend\":\"%032d\",\"destination\":{\"trunk\":\"%s\"}}}%s", i, trunk, i < 1000 ? "," : "]}"
+      printf "\"prepend\":\"%032d\",\"destination\":{\"trunk\":\"%s\"}}}%s", i, trunk, i < 1000 ? "," : "]"
     }
-  }' >body
-  call ada /api/proposals --json @body
-  id=$(cut -d'"' -f4 reply)
+  }'
 }
 
-approve() { call rex "/proposals/$1/approve" -d "base=$2&test_numbers_version=1"; }
-
-start
-call owner /login -d "email=$OWNER_EMAIL&password=$OWNER_PASSWORD"
-join ada administrator
-join rex reviewer
-
-awk 'BEGIN {
-  printf "{\"numbers\":["
-  for (i = 1; i <= 10000; i++) printf "{\"number\":\"%031d0\",\"label\":\"%0100d\"}%s", i, i, i < 10000 ? "," : "]}"
-}' >body
-call ada /api/test-numbers --json @body
+open_desk
+add_test_numbers "$(awk 'BEGIN {
+  for (i = 1; i <= 10000; i++) printf "{\"number\":\"%031d0\",\"label\":\"%0100d\"}%s", i, i, i < 10000 ? "," : ""
+}')"
 call ada /api/test-numbers
 expect_count 10000 '"label"'
 
-propose 0 first
-approve "$id" 0
-propose 1 second
+publish 0 "$(largest_plan 0 first)" 1
+propose 1 "$(largest_plan 1 second)"
 second=$id
-propose 1 third
+propose 1 "$(largest_plan 1 third)"
 third=$id
 eventually mail_to rex "/proposals/$id"
-approve "$second" 1
+approve "$second" 1 1
 call ada "/proposals/$id/reevaluate" -X POST
 
 call rex /
@@ -56,14 +45,13 @@ expect_count 1 '"tested":10000'
 expect_count 998 '"is_new":false'
 call rex "/proposals/$id/ranges.csv"
 expect_count 2 'trunk second.*trunk third'
-sed 's/"title":"Use third",//' body >preview
-call ada /api/previews --json @preview
+preview 1 "$(largest_plan 1 third)"
 expect_count 10000 '"label"'
 expect_count 1 '"tested":10000'
-approve "$id" 2
+approve "$id" 2 1
 
 # A rejection goes through while the test numbers are changing, and keeps those of one moment.
-propose 2 fourth
+propose 2 "$(largest_plan 2 fourth)"
 rejected=$id
 cp rex.jar busy.jar
 for i in $(seq 20); do
@@ -87,8 +75,7 @@ expect_count 10000 'trunk second.*trunk third'
 call rex "/api/proposals/$third"
 expect_count 10000 '"after"'
 call rex "/api/proposals/$rejected"
-version=$(grep -o '"test_numbers_version":[0-9]*' reply | cut -d: -f2)
+version=$(field test_numbers_version)
 expect_count $((10001 - version)) '"after"'
 
-kill $server
-wait $server
+stop

@@ -4,9 +4,6 @@
 # are 100, 411 and 911, and revision 1 is a proposal whose list had the last two.
 set -e
 . "$(dirname "$0")/support/desk.sh"
-tar -xzf "$(dirname "$0")/support/older_data.tar.gz"
-
-log_in() { call "$1" /login -d "email=$1@example.com&password=a long password"; }
 
 # Takes a proposal, one of its downloads, and what the file's name should have after the id.
 expect_file_name() {
@@ -16,14 +13,14 @@ expect_file_name() {
 
 # With no owner named, both keep their access.
 OWNER_EMAIL=
-start
+open_older_desk older_data
 log_in owner
 log_in olga
 
 OWNER_EMAIL=olga@example.com
 crash_and_start
-call owner /api/people 2>/dev/null | grep '^401 '
-log_in owner 2>/dev/null | grep '^403 '
+expect_refusal 401 call owner /api/people
+expect_refusal 403 log_in owner
 call olga /api/people
 expect_count 1 '"owner@example.com","role":"owner","is_active":false'
 expect_count 3 '"is_active":true'
@@ -33,7 +30,7 @@ expect_count 4 '"has_accepted":true'
 log_in ada
 log_in rex
 call rex /api/plan
-older=$(grep -o '"proposal":"[0-9a-f]*' reply | cut -d'"' -f4)
+older=$(field proposal)
 call rex "/proposals/$older"
 expect_count 1 '2 of 3 test numbers'
 call rex /api/test-numbers/911 -X DELETE
@@ -54,9 +51,8 @@ expect_file_name "$older" changes.csv revision-0-not-kept.csv
 [ "$(tail -n +2 reply | cut -d, -f1)" = 411 ]
 
 # An open proposal's list isn't kept yet, which needs no warning.
-call ada /api/proposals --json '{"title": "Remove", "base": 1, "edits": [
-  {"op": "remove", "name": "services"}]}'
-removal=$(cut -d'"' -f4 reply)
+propose 1 '"edits":[{"op":"remove","name":"services"}]'
+removal=$id
 call rex "/api/proposals/$removal"
 expect_count 1 '"is_list_kept":null'
 expect_file_name "$removal" changes.csv revision-1.csv
@@ -66,13 +62,10 @@ expect_count 1 '"is_list_kept":true'
 expect_file_name "$removal" changes.csv revision-1.csv
 
 # A new decision keeps its list, which here is all 10,000 test numbers.
-printf '{"numbers":[%s]}' "$(seq -f '{"number":"%.0f"}' -s, 10001 19998)" >body
-call ada /api/test-numbers --json @body
-call ada /api/proposals --json '{"title": "Everything", "base": 1, "edits": [
-  {"op": "insert", "rule": {"name": "long", "pattern": "XXXXX", "destination": {"trunk": "all"}}},
-  {"op": "change", "name": "services", "pattern": "XXX", "destination": {"trunk": "all"}}]}'
-id=$(cut -d'"' -f4 reply)
-call rex "/proposals/$id/approve" -d 'base=1&test_numbers_version=3'
+add_test_numbers "$(seq -f '{"number":"%.0f"}' -s, 10001 19998)"
+publish 1 '"edits":[
+  {"op":"insert","rule":{"name":"long","pattern":"XXXXX","destination":{"trunk":"all"}}},
+  {"op":"change","name":"services","pattern":"XXX","destination":{"trunk":"all"}}]' 3
 call rex /api/test-numbers/411 -X DELETE
 for _ in before after; do
   call rex "/proposals/$id"
@@ -87,12 +80,9 @@ done
 expect_count 0 Restores
 call rex "/api/proposals/$older"
 expect_count 1 '"restore":null'
-call ada /api/proposals --json '{"title": "Go back", "base": 2, "restore": 1}'
-id=$(cut -d'"' -f4 reply)
-call rex "/proposals/$id/approve" -d 'base=2&test_numbers_version=4'
+publish 2 '"restore":1' 4
 call rex "/proposals/$id"
 expect_count 1 'Restores revision 1\.'
 expect_same_rules 1 3
 
-kill $server
-wait $server
+stop

@@ -1,6 +1,9 @@
-# What the scripts share, for running the built server and calling it.
-export OWNER_EMAIL=owner@example.com OWNER_PASSWORD='a long password'
+# What the scripts share. Ada is an administrator, and Rex is a reviewer.
+password='a long password'
+export OWNER_EMAIL=owner@example.com OWNER_PASSWORD="$password"
 export PUBLIC_URL="$URL" MAIL_FROM=desk@example.com SMTP=log
+
+# Running the built server
 
 # Tries a command for up to 30 seconds.
 eventually() {
@@ -18,11 +21,37 @@ start() {
   eventually curl -sf -o /dev/null "$URL/healthz"
 }
 
+# This fails unless the server exits cleanly.
+stop() {
+  kill $server
+  wait $server
+}
+
 crash_and_start() {
   kill -9 $server
   wait $server 2>/dev/null || true
   start
 }
+
+trap 'kill -9 $server 2>/dev/null || true' EXIT
+
+# Starts an empty desk, with the owner, Ada and Rex signed in.
+open_desk() {
+  start
+  log_in owner
+  join ada administrator
+  join rex reviewer
+}
+
+# Takes the name of an archive in this folder. Starts a desk on its data, with Ada and Rex signed in.
+open_older_desk() {
+  tar -xzf "$(dirname "$0")/support/$1.tar.gz"
+  start
+  log_in ada
+  log_in rex
+}
+
+# Calling it
 
 # Takes a person, a path and curl's options, and leaves the response in the file `reply`.
 call() {
@@ -32,16 +61,63 @@ call() {
     -w "%{http_code} %{time_total}s %{size_download} bytes $path\n" "$URL$path" "$@"
 }
 
+# Prints the reply's field of this name, which has to be a number or a simple string.
+field() { grep -o "\"$1\":[^,}]*" reply | cut -d: -f2 | tr -d '"'; }
+
 mail_to() { grep -A5 "to \"$1@example.com\"" log | grep -o "$2" >mailed; }
+
+log_in() { call "$1" /login -d "email=$1@example.com&password=$password"; }
 
 join() {
   call owner /api/people --json "{\"email\":\"$1@example.com\",\"role\":\"$2\"}"
   eventually mail_to "$1" 'code=[0-9a-z]*'
-  call "$1" /password -d "$(cat mailed)&password=a long password"
-  call "$1" /login -d "email=$1@example.com&password=a long password"
+  call "$1" /password -d "$(cat mailed)&password=$password"
+  log_in "$1"
 }
 
+# Takes their JSON objects, with commas between them.
+add_test_numbers() {
+  printf '{"numbers":[%s]}' "$1" >body
+  call ada /api/test-numbers --json @body
+}
+
+# Takes a base, and either "edits":[…] or "restore":N. Sets `id` to the new proposal's.
+propose() {
+  printf '{"title":"Next","base":%d,%s}' "$1" "$2" >body
+  call ada /api/proposals --json @body
+  id=$(field id)
+}
+
+# Takes the same as `propose`.
+preview() {
+  printf '{"base":%d,%s}' "$1" "$2" >body
+  call ada /api/previews --json @body
+}
+
+# Takes a proposal, its base, the test numbers' version and curl's options.
+approve() {
+  approved=$1 form="base=$2&test_numbers_version=$3"
+  shift 3
+  call rex "/proposals/$approved/approve" -d "$form" "$@"
+}
+
+# Proposes and approves. Takes the same as `propose`, and then the test numbers' version.
+publish() {
+  propose "$1" "$2"
+  approve "$id" "$1" "$3"
+}
+
+# Checking its answers
+
+# Takes how often a regular expression should match in the reply, and that expression.
 expect_count() { [ "$(grep -o "$2" reply | wc -l)" -eq "$1" ] || { echo "expected $1 of $2" >&2; false; }; }
+
+# Takes a status, and a command that makes one call.
+expect_refusal() {
+  status=$1
+  shift
+  "$@" 2>/dev/null | grep "^$status "
+}
 
 # Takes two revisions.
 expect_same_rules() {
@@ -51,5 +127,3 @@ expect_same_rules() {
   done
   cmp "rules$1" "rules$2"
 }
-
-trap 'kill -9 $server 2>/dev/null || true' EXIT
