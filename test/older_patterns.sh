@@ -1,6 +1,5 @@
 #!/bin/sh
-# Runs the built server on data that commit 7e618d2 wrote, when brackets could cover a digit twice.
-# Revision 1 has just `sales`, 4[10-19], and an open proposal on it inserts `night`, [10-12]1.
+# Routes by, re-evaluates and restores stored patterns whose brackets cover a digit twice.
 set -e
 . "$(dirname "$0")/support/desk.sh"
 

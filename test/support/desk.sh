@@ -44,6 +44,11 @@ open_desk() {
 }
 
 # Takes the name of an archive in this folder. Starts a desk on its data, with Ada and Rex signed in.
+# - older_data is from commit 2388321, before handovers, kept lists and restores. It has two active
+#   owners, owner@ and olga@. Its test numbers are 100, 411 and 911, at version 1, and revision 1 is a
+#   proposal whose list had the last two.
+# - older_patterns is from commit 7e618d2, when brackets could cover a digit twice. Revision 1 has just
+#   `sales`, 4[10-19], and an open proposal on it inserts `night`, [10-12]1.
 open_older_desk() {
   tar -xzf "$(dirname "$0")/support/$1.tar.gz"
   start

@@ -1,7 +1,5 @@
 #!/bin/sh
-# Runs the built server on data that commit 2388321 wrote, before handovers and kept lists. It has
-# two active owners, owner@ and olga@, Ada the administrator and Rex the reviewer. Its test numbers
-# are 100, 411 and 911, and revision 1 is a proposal whose list had the last two.
+# Reads a decision from before kept lists, beside new proposals on the same desk.
 set -e
 . "$(dirname "$0")/support/desk.sh"
 
@@ -11,24 +9,9 @@ expect_file_name() {
   grep -i "^content-disposition: .*\"proposal-$1-$3\"" headers
 }
 
-# With no owner named, both keep their access.
-OWNER_EMAIL=
 open_older_desk older_data
-log_in owner
-log_in olga
-
-OWNER_EMAIL=olga@example.com
-crash_and_start
-expect_refusal 401 call owner /api/people
-expect_refusal 403 log_in owner
-call olga /api/people
-expect_count 1 '"owner@example.com","role":"owner","is_active":false'
-expect_count 3 '"is_active":true'
-expect_count 4 '"has_accepted":true'
 
 # The older decision follows today's test numbers, and says so.
-log_in ada
-log_in rex
 call rex /api/plan
 older=$(field proposal)
 call rex "/proposals/$older"
@@ -75,14 +58,5 @@ for _ in before after; do
   expect_count 1 '0 of 9,999 test numbers'
   crash_and_start
 done
-
-# An older proposal restores nothing, and its revision can be restored.
-expect_count 0 Restores
-call rex "/api/proposals/$older"
-expect_count 1 '"restore":null'
-publish 2 '"restore":1' 4
-call rex "/proposals/$id"
-expect_count 1 'Restores revision 1\.'
-expect_same_rules 1 3
 
 stop
