@@ -1,6 +1,6 @@
 import json
 import server/scenarios { anonymous, checkpoint, becomes_true, last_as_reply }
-import ./scenes { join, with_server }
+import ./scenes { join, try_password, with_server }
 
 with scenarios
 
@@ -78,9 +78,9 @@ test "whoever is invited can type their address into each page that asks for it"
     invitation = json.object().put("email", address).put("role", "reviewer").finish()
     expect scenes.log_in("owner").post("/api/people", invitation).status() == 201
     expect becomes_true(15m, () => not since.outgoing_calls("MAIL").is_empty())
-    (_, code) = last_as_reply(since.outgoing_calls("MAIL")).body.cut_text("?code=")
-    choice = "code={(code else panic("the mail has no link")).trim()}&password=a+new+phrase"
-    expect anonymous().post("/password", choice, :form).status() == 303
+    code = last_as_reply(since.outgoing_calls("MAIL")).body.cut_text("?code=").1
+      else panic("the mail has no link")
+    expect try_password(code.trim(), "a+new+phrase").status() == 303
 
     for path in ["/login", "/forgot", "/"] {
       expect sends_as_typed(anonymous().get(path).body, address)

@@ -1,5 +1,5 @@
 import server/scenarios { anonymous, TestClient }
-import ./scenes { first_edits, open_desk, submit, with_server }
+import ./scenes { approve_as_read, first_edits, open_desk, submit, with_server }
 import ./surveyed {
   cover_services, insertion, open_with_plan, propose_plan, rewrite_services, to_pstn,
 }
@@ -48,7 +48,7 @@ test "the ranges' download has a row for each range" {
       "91900NXXXXXX|true|8000000|0|'919002000000|unrouted|||extension 100|'919002000000|premium",
     ]
 
-    _ = scenes.approve_as_read(rex, id)
+    _ = approve_as_read(rex, id)
     expect range_rows(rex, submit(ada, 1, rewrite_services))[1..]
       == ["[235-8]11|true|6|0|211|trunk pstn|211|services|trunk pstn|411|services"]
     expect range_rows(rex, submit(ada, 1, cover_services)) == [ranges_heading]

@@ -1,8 +1,8 @@
 import tasks
 import server/scenarios { anonymous, kill, start }
 import ./scenes {
-  approve_as_read, change_standing, changed_numbers, first_edits, join, log_in, open_desk,
-  request_reevaluation, seen_by, status_of, submit, try_submit, with_server, publish, change_lines,
+  approve_as_read, change_lines, change_standing, changed_numbers, first_edits, join, log_in,
+  open_desk, publish, request_reevaluation, seen_by, status_of, submit, try_submit, with_server,
 }
 import ./surveyed { insertion, open_with_services, range_lines, remove_services }
 

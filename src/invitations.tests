@@ -1,34 +1,12 @@
 // What the desk does about someone who has been invited, and hasn't chosen a password yet.
 import server/scenarios { anonymous, Checkpoint, checkpoint, kill, set_peer, start, wait }
 import ./scenes {
-  add_fax, approve_as_read, await_mail, change_standing, first_edits, join, log_in, mailed_code,
-  open_desk, request_reevaluation, send_invitation, submit, with_server,
+  accept, add_fax, approve_as_read, await_mail, change_standing, first_edits, invite, join, log_in,
+  mailed_code, open_desk, request_reevaluation, standings, submit, try_invite, try_password,
+  with_server,
 }
 
 with scenarios
-
-// Each person's name, `is_active` and `has_accepted`.
-fn standings() -> List<Text> {
-  listed = log_in("owner").get("/api/people")
-  List.filled_by(listed.int_at("people.size"), i => {
-    email = listed.text_at("people.{i}.email")
-    flags = ["is_active", "has_accepted"].map(field => listed.json_at("people.{i}.{field}"))
-    "{email.cut('@').0} {flags.join(" ")}"
-  })
-}
-
-// Returns the code that they're mailed.
-fn invite(name: Str) -> Text {
-  since = checkpoint()
-  reply = send_invitation(log_in("owner"), name, "reviewer")
-  expect reply.status() == 201
-  mailed_code(since, name)
-}
-
-fn accept(name: Str, code: Str) {
-  expect anonymous().post("/password", "code={code}&password={name}+password", :form).status()
-    == 303
-}
 
 // How many mails Rex and Eve have had, once the queue has had time to empty.
 fn mail_counts(since: Checkpoint) -> (Int, Int) {
@@ -42,7 +20,7 @@ fn mail_counts(since: Checkpoint) -> (Int, Int) {
 test "a reviewer is only mailed about what's proposed or re-evaluated after they accept" {
   with_server(() => {
     (ada, rex) = open_desk()
-    code = invite("eve")
+    code = invite("eve", "reviewer")
     since = checkpoint()
     (first, second) = (submit(ada, 0, add_fax), submit(ada, 0, first_edits))
     expect mail_counts(since) == (2, 0)
@@ -68,7 +46,7 @@ test "a reviewer is only mailed about what's proposed or re-evaluated after they
 test "accepting during a mail outage doesn't bring mail about earlier proposals" {
   with_server(() => {
     (ada, _) = open_desk()
-    code = invite("eve")
+    code = invite("eve", "reviewer")
     set_peer("smtp", :down)
     _ = submit(ada, 0, add_fax)
     accept("eve", code)
@@ -84,36 +62,41 @@ test "the owner can see who hasn't accepted" {
   with_server(() => {
     _ = (join("ada", "administrator"), join("rex", "reviewer"))
     since = checkpoint()
-    reply = send_invitation(log_in("owner"), "eve", "reviewer")
+    reply = try_invite(log_in("owner"), "eve", "reviewer")
     expect reply.json_at("is_active") == "true" and reply.json_at("has_accepted") == "false"
     code = mailed_code(since, "eve")
     for _ in 0..2 {
-      expect standings() == ["owner true true", "ada true true", "rex true true", "eve true false"]
+      expect standings(log_in("owner")) == [
+        "owner owner active",
+        "ada administrator active",
+        "rex reviewer active",
+        "eve reviewer active, not accepted",
+      ]
       kill()
       start([])
     }
 
     accept("eve", code)
-    expect standings()[3] == "eve true true"
+    expect standings(log_in("owner"))[3] == "eve reviewer active"
     expect change_standing("eve", "reviewer", is_active: false).status() == 204
-    expect standings()[3] == "eve false true"
+    expect standings(log_in("owner"))[3] == "eve reviewer out"
   })
 }
 
 test "only choosing a password counts as accepting, and forgetting it doesn't undo that" {
   with_server(() => {
-    _ = invite("eve")
+    _ = invite("eve", "reviewer")
     expect change_standing("eve", "administrator", is_active: false).status() == 204
-    expect standings()[1] == "eve false false"
+    expect standings(log_in("owner"))[1] == "eve administrator out, not accepted"
     expect change_standing("eve", "reviewer").status() == 204
-    code = invite("eve")
+    code = invite("eve", "reviewer")
     expect anonymous().get("/password?code={code}").status() == 200
-    expect anonymous().post("/password", "code={code}&password=short", :form).status() == 400
-    expect standings()[1] == "eve true false"
+    expect try_password(code, "short").status() == 400
+    expect standings(log_in("owner"))[1] == "eve reviewer active, not accepted"
 
     accept("eve", code)
     expect anonymous().post("/forgot", "email=eve@example.com", :form).status() == 200
     wait(1m)
-    expect standings()[1] == "eve true true"
+    expect standings(log_in("owner"))[1] == "eve reviewer active"
   })
 }

@@ -1,7 +1,7 @@
 import tasks
 import server/scenarios { kill, start, TestClient }
 import ./scenes {
-  first_edits, open_desk, request_reevaluation, seen_by, approve_as_read, changed_numbers, join,
+  approve_as_read, changed_numbers, first_edits, join, open_desk, request_reevaluation, seen_by,
   submit, with_server,
 }
 

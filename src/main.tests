@@ -6,7 +6,7 @@ import server/scenarios { anonymous, Reply, TestClient, wait }
 import server/two_worlds
 import ./scenes {
   approve_as_read, change_standing, first_edits, id_of, join, log_in, request_reevaluation, submit,
-  try_log_in, try_preview, try_restore, with_server,
+  try_log_in, try_password, try_preview, try_restore, with_server,
 }
 
 with scenarios
@@ -91,7 +91,7 @@ table Mishap        | status: Int {
 
 fn suffer(mishap: Mishap) -> Reply {
   match mishap {
-    :wrong_link => anonymous().post("/password", "code=abc&password=a+new+phrase", :form)
+    :wrong_link => try_password("abc", "a+new+phrase")
     :shut_out => {
       _ = join("rex", "reviewer")
       _ = change_standing("rex", "reviewer", is_active: false)

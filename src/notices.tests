@@ -1,7 +1,6 @@
 import tasks
 import server/scenarios {
-  Checkpoint, becomes_true, checkpoint, consistently, power_loss, set_peer, start, stored_rows,
-  wait,
+  Checkpoint, checkpoint, consistently, power_loss, set_peer, start, stored_rows, wait,
 }
 import ./scenes {
   add_fax, approve_as_read, await_mail, change_standing, first_edits, join, open_desk,

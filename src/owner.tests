@@ -10,23 +10,13 @@ import ./access { Role }
 import ./main
 import ./state { database }
 import ./scenes {
-  id_of, usual_settings, change_standing, join, log_in, mailed_code, send_invitation, try_log_in,
-  with_server,
+  accept, change_standing, id_of, join, log_in, mailed_code, standings, try_invite, try_log_in,
+  try_password, usual_settings, with_server,
 }
 
 with scenarios
 
 const olga_takes_over: List<Text> = ["OWNER_EMAIL=olga@example.com", "OWNER_PASSWORD=olga password"]
-
-// A line for each person, as in "ada administrator active".
-fn people_seen_by(owner: TestClient) -> List<Text> {
-  listed = owner.get("/api/people")
-  List.filled_by(listed.int_at("people.size"), i => {
-    name = listed.text_at("people.{i}.email").cut('@').0.lower_ascii()
-    standing = if listed.json_at("people.{i}.is_active") == "true" { "active" } else { "out" }
-    "{name} {listed.text_at("people.{i}.role")} {standing}"
-  })
-}
 
 // Returns whether the desk exits with a failure, and logs this reason.
 fn is_refused(settings: [Text], reason: Str) -> Bool {
@@ -42,12 +32,12 @@ test "a replaced owner is shut out until they're named again, and a failed hando
     first = log_in("owner")
     since = checkpoint()
     expect anonymous().post("/forgot", "email=owner@example.com", :form).status() == 200
-    link = "code={mailed_code(since, "owner")}&password=a+new+phrase"
+    code = mailed_code(since, "owner")
 
     start(olga_takes_over)
     expect first.get("/api/people").status() == 401
     expect try_log_in("owner", "owner+password").status() == 403
-    expect anonymous().post("/password", link, :form).status() == 403
+    expect try_password(code, "a+new+phrase").status() == 403
     expect try_log_in("owner", "owner+password").status() == 403
     olga = log_in("olga")
     people: List<Text> = [
@@ -56,20 +46,20 @@ test "a replaced owner is shut out until they're named again, and a failed hando
       "rex reviewer active",
       "olga owner active",
     ]
-    expect people_seen_by(olga) == people
+    expect standings(olga) == people
     for name in ["ada", "rex"] { expect log_in(name).get("/").status() == 200 }
 
     expect is_refused(["OWNER_EMAIL=rex@example.com"], "an administrator or a reviewer")
     expect is_refused(["OWNER_EMAIL=new@example.com", "OWNER_PASSWORD=x"], "8 to 4096 characters")
     start(["OWNER_EMAIL="])
-    expect people_seen_by(olga) == people
+    expect standings(olga) == people
 
     start(["OWNER_EMAIL=Owner@Example.com"])
-    expect people_seen_by(log_in("owner"))
+    expect standings(log_in("owner"))
       == ["owner owner active", "ada administrator active", "rex reviewer active", "olga owner out"]
-    expect send_invitation(log_in("owner"), "sue", "reviewer").status() == 201
+    expect try_invite(log_in("owner"), "sue", "reviewer").status() == 201
     expect first.get("/api/people").status() == 401
-    expect anonymous().post("/password", link, :form).status() == 403
+    expect try_password(code, "a+new+phrase").status() == 403
     expect try_log_in("olga", "olga+password").status() == 403
   })
 }
@@ -77,7 +67,7 @@ test "a replaced owner is shut out until they're named again, and a failed hando
 test "a handover that can't be made says why, and leaves the owner as they were" {
   with_server(() => {
     first = log_in("owner")
-    expect send_invitation(first, "eve", "reviewer").status() == 201
+    expect try_invite(first, "eve", "reviewer").status() == 201
     (address, password, reason) = each(
       ("eve@example.com", "eve password", "an administrator or a reviewer"),
       ("olga", "olga password", "OWNER_EMAIL: it isn't an email address"),
@@ -89,7 +79,7 @@ test "a handover that can't be made says why, and leaves the owner as they were"
 
     expect is_refused(["OWNER_EMAIL={address}", "OWNER_PASSWORD={password}"], reason)
     start(["OWNER_EMAIL="])
-    expect people_seen_by(first) == ["owner owner active", "eve reviewer active"]
+    expect standings(first) == ["owner owner active", "eve reviewer active, not accepted"]
   })
 }
 
@@ -104,8 +94,8 @@ test "no route changes a former owner's standing" {
       expect olga.put(path, standing).status() == 403
     }
 
-    expect send_invitation(olga, "owner", role).status() == 409
-    expect people_seen_by(olga) == ["owner owner out", "olga owner active"]
+    expect try_invite(olga, "owner", role).status() == 409
+    expect standings(olga) == ["owner owner out", "olga owner active"]
   })
 }
 
@@ -114,13 +104,12 @@ test "mail that's waiting at a handover still invites people, but has no link fo
     set_peer("smtp", :down)
     since = checkpoint()
     expect anonymous().post("/forgot", "email=owner@example.com", :form).status() == 200
-    expect send_invitation(log_in("owner"), "eve", "reviewer").status() == 201
+    expect try_invite(log_in("owner"), "eve", "reviewer").status() == 201
     wait(5s)
     start(olga_takes_over)
     set_peer("smtp", :ok)
 
-    form = "code={mailed_code(since, "eve")}&password=eve+password"
-    expect anonymous().post("/password", form, :form).status() == 303
+    accept("eve", mailed_code(since, "eve"))
     expect log_in("eve").get("/").status() == 200
 
     for name in ["owner", "olga"] {
@@ -142,7 +131,7 @@ test "whatever fails, a desk that was started for a new owner never serves the o
     })
 
     start(["OWNER_EMAIL="])
-    expect people_seen_by(log_in("olga")) == ["owner owner out", "olga owner active"]
+    expect standings(log_in("olga")) == ["owner owner out", "olga owner active"]
   })
 }
 
@@ -151,7 +140,7 @@ test "the desk still starts on a full disk if its owner is the same" {
     first = log_in("owner")
     set_disk_fault(:full)
     start([])
-    expect people_seen_by(first) == ["owner owner active"]
+    expect standings(first) == ["owner owner active"]
   })
 }
 
@@ -242,7 +231,7 @@ fn Model.compare(edit self) {
     }
 
     if account.role is :owner and account.is_active {
-      expect people_seen_by(as_user(person.name).with_login(reply)) == people
+      expect standings(as_user(person.name).with_login(reply)) == people
     }
   }
 }

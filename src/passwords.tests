@@ -1,5 +1,5 @@
 import server/scenarios { anonymous, checkpoint, wait }
-import ./scenes { join, mailed_code, try_log_in, with_server }
+import ./scenes { join, mailed_code, try_log_in, try_password, with_server }
 
 with scenarios
 
@@ -11,9 +11,9 @@ test "a mailed link replaces a forgotten password, once" {
     code = mailed_code(since, "rex")
     expect anonymous().get("/password?code={code}").contains(code)
 
-    expect anonymous().post("/password", "code={code}&password=short", :form).status() == 400
-    expect anonymous().post("/password", "code={code}&password=a+new+phrase", :form).status() == 303
-    expect anonymous().post("/password", "code={code}&password=another+one", :form).status() == 403
+    expect try_password(code, "short").status() == 400
+    expect try_password(code, "a+new+phrase").status() == 303
+    expect try_password(code, "another+one").status() == 403
 
     expect rex.get("/").status() == 401
     expect try_log_in("rex", "a+new+phrase").status() == 303
@@ -29,7 +29,7 @@ test "a link that has expired says so" {
     code = mailed_code(since, "rex")
     wait(2h, jumps: 20)
 
-    refused = anonymous().post("/password", "code={code}&password=a+new+phrase", :form)
+    refused = try_password(code, "a+new+phrase")
     expect refused.status() == 403 and refused.contains("expired")
   })
 }

@@ -1,8 +1,8 @@
 import tasks
 import server/scenarios { anonymous, checkpoint, consistently, wait }
 import ./scenes {
-  change_standing, id_of, join, log_in, mailed_code, send_invitation, try_log_in, with_server,
-  open_desk, submit, first_edits, seen_by,
+  change_standing, first_edits, id_of, join, log_in, open_desk, seen_by, submit, try_invite,
+  try_log_in, try_password, with_server,
 }
 
 with scenarios
@@ -11,12 +11,12 @@ test "only the owner invites people, and not as owners" {
   with_server(() => {
     for client in [join("ada", "administrator"), join("rex", "reviewer")] {
       expect client.get("/").status() == 200
-      expect send_invitation(client, "eve", "reviewer").status() == 403
+      expect try_invite(client, "eve", "reviewer").status() == 403
     }
 
-    expect send_invitation(anonymous(), "eve", "reviewer").status() == 401
-    expect send_invitation(log_in("owner"), "eve", "owner").status() == 400
-    expect send_invitation(log_in("owner"), "rex", "administrator").status() == 409
+    expect try_invite(anonymous(), "eve", "reviewer").status() == 401
+    expect try_invite(log_in("owner"), "eve", "owner").status() == 400
+    expect try_invite(log_in("owner"), "rex", "administrator").status() == 409
   })
 }
 
@@ -54,11 +54,9 @@ test "the owner can't make someone else an owner" {
 
 test "someone who is shut out before they accept can't get in by their link" {
   with_server(() => {
-    since = checkpoint()
-    expect send_invitation(log_in("owner"), "eve", "reviewer").status() == 201
-    form = "code={mailed_code(since, "eve")}&password=eve+password"
+    code = scenes.invite("eve", "reviewer")
     expect change_standing("eve", "reviewer", is_active: false).status() == 204
-    expect anonymous().post("/password", form, :form).status() == 403
+    expect try_password(code, "eve+password").status() == 403
     expect try_log_in("eve", "eve+password").status() == 401
   })
 }

@@ -1,7 +1,7 @@
-import server/scenarios { TestClient, anonymous, checkpoint, consistently, stored_rows, wait }
+import server/scenarios { TestClient, anonymous }
 import ./scenes {
-  approve_as_read, changed_numbers, first_edits, join, open_desk, submit, try_preview, try_submit,
-  with_server,
+  approve_as_read, changed_numbers, expect_no_trace, first_edits, join, log_in, open_desk, submit,
+  try_preview, try_submit, with_server,
 }
 import ./surveyed { insertion, open_with_plan, open_with_services, range_lines, to_pstn }
 
@@ -47,7 +47,7 @@ test "a proposal is refused unless its edits apply to its base" {
 
 test "only an administrator proposes" {
   with_server(() => {
-    for client in [join("rex", "reviewer"), scenes.log_in("owner")] {
+    for client in [join("rex", "reviewer"), log_in("owner")] {
       expect try_submit(client, 0, first_edits).status() == 403
     }
   })
@@ -58,16 +58,16 @@ const hide_emergency = `{"op":"change","name":"emergency","pattern":"9911"}`
 test "a preview has what the proposal would have, and stores nothing and mails nobody" {
   with_server(() => {
     (ada, _) = open_with_plan()
-    wait(1m)
-    (front_page, rows, since) = (ada.get("/").body, stored_rows(), checkpoint())
-    shown = try_preview(ada.with_header("idempotency-key", "once"), 1, hide_emergency)
+    front_page = ada.get("/").body
+    shown = expect_no_trace(
+      () => try_preview(ada.with_header("idempotency-key", "once"), 1, hide_emergency)
+    )
+    expect ada.get("/").body == front_page
+
     expect shown.status() == 200 and shown.json_at("unreachable") == "[]"
     expect shown.int_at("changes.size") == 1 and shown.text_at("changes.0.number") == "911"
     expect range_lines(shown)
       == ["911 true 1 911 emergency services 1", "9911 true 1 9911 unrouted emergency 0"]
-
-    expect consistently(20s, () => since.outgoing_calls("MAIL").is_empty())
-    expect ada.get("/").body == front_page and stored_rows() == rows
 
     id = submit(ada, 1, hide_emergency)
     expect shown.json_at("changes") == ada.get("/api/proposals/{id}").json_at("changes")
@@ -82,7 +82,7 @@ test "a preview is refused just as its proposal would be" {
     for (by, base, wanted, status) in [
       (rex, 1, hide_emergency, 403),
       (rex, 1, remove_nothing, 403),
-      (scenes.log_in("owner"), 1, hide_emergency, 403),
+      (log_in("owner"), 1, hide_emergency, 403),
       (anonymous(), 1, hide_emergency, 401),
       (ada, 1, remove_nothing, 400),
       (ada, 0, hide_emergency, 400),
@@ -108,14 +108,12 @@ fn expect_refused_for_brackets(by: TestClient, base: Int, edits: Str) {
 test "a block of numbers in brackets is refused, and nothing is stored or mailed" {
   with_server(() => {
     (ada, rex) = open_desk()
-    wait(1m)
-    (rows, since) = (stored_rows(), checkpoint())
-    for text in ["4[10-19]", "[10-12]1", "4[20-35]", "9[00-99]", "2[100-199]", "[11]", "[1-53-7]"] {
-      expect_refused_for_brackets(ada, 0, insertion("sales", text, to_pstn))
-    }
-
-    expect consistently(20s, () => since.outgoing_calls("MAIL").is_empty())
-    expect stored_rows() == rows
+    patterns = ["4[10-19]", "[10-12]1", "4[20-35]", "9[00-99]", "2[100-199]", "[11]", "[1-53-7]"]
+    expect_no_trace(() => {
+      for text in patterns {
+        expect_refused_for_brackets(ada, 0, insertion("sales", text, to_pstn))
+      }
+    })
 
     expect approve_as_read(rex, submit(ada, 0, insertion("sales", "41X", to_pstn))).status() == 303
     expect_refused_for_brackets(ada, 1, `{"op":"change","name":"sales","pattern":"4[10-19]"}`)

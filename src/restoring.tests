@@ -1,10 +1,8 @@
 // Restoring an earlier revision, from the proposal to the decision.
-import server/scenarios {
-  checkpoint, consistently, kill, Reply, start, stored_rows, TestClient, wait,
-}
+import server/scenarios { checkpoint, kill, start, TestClient, wait }
 import ./scenes {
-  add_fax, approve_as_read, await_mail, changed_numbers, request_reevaluation, status_of, submit,
-  try_restore, with_server, publish, change_lines,
+  add_fax, approve_as_read, await_mail, change_lines, changed_numbers, expect_no_trace, publish,
+  request_reevaluation, status_of, submit, try_restore, with_server,
 }
 import ./surveyed {
   insertion, national_first, open_with_plan, open_with_services, range_lines, remove_services,
@@ -40,14 +38,6 @@ fn open_at_revision_4() -> (TestClient, TestClient) {
     + insertion("local", "9NXXXXXX", "\"strip\":1,{to_pstn}")
   publish(ada, rex, 3, edits)
   (ada, rex)
-}
-
-fn expect_no_trace(work: fn()) {
-  wait(1m)
-  (rows, since) = (stored_rows(), checkpoint())
-  work()
-  expect consistently(20s, () => since.outgoing_calls("MAIL").is_empty())
-  expect stored_rows() == rows
 }
 
 test "a restoring proposal is mailed, listed and approved like any other" {

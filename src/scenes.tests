@@ -2,7 +2,7 @@
 import json
 import server/scenarios {
   Checkpoint, Reply, TestClient, anonymous, as_user, becomes_true, checkpoint, last_as_reply,
-  mail_relay_address,
+  consistently, mail_relay_address, stored_rows, wait,
 }
 import ./main
 
@@ -26,7 +26,7 @@ pub fn log_in(name: Str) -> TestClient {
   as_user(name).with_login(try_log_in(name, "{name}+password"))
 }
 
-pub fn send_invitation(by: TestClient, name: Str, role: Str) -> Reply {
+pub fn try_invite(by: TestClient, name: Str, role: Str) -> Reply {
   by.post(
     "/api/people",
     json.object().put("email", "{name}@example.com").put("role", role).finish(),
@@ -44,13 +44,41 @@ pub fn mailed_code(since: Checkpoint, name: Str) -> Text {
   (code else panic("the mail has no link")).trim()
 }
 
-// Has the owner invite someone, who then chooses a password and signs in.
-pub fn join(name: Str, role: Str) -> TestClient {
+// Has the owner invite someone, and returns the code that they're mailed.
+pub fn invite(name: Str, role: Str) -> Text {
   since = checkpoint()
-  expect send_invitation(log_in("owner"), name, role).status() == 201
-  form = "code={mailed_code(since, name)}&password={name}+password"
-  expect anonymous().post("/password", form, :form).status() == 303
+  expect try_invite(log_in("owner"), name, role).status() == 201
+  mailed_code(since, name)
+}
+
+pub fn try_password(code: Str, password: Str) -> Reply {
+  anonymous().post("/password", "code={code}&password={password}", :form)
+}
+
+// Chooses the password that `log_in` uses.
+pub fn accept(name: Str, code: Str) { expect try_password(code, "{name}+password").status() == 303 }
+
+pub fn join(name: Str, role: Str) -> TestClient {
+  accept(name, invite(name, role))
   log_in(name)
+}
+
+// A line for each person whom the owner sees, as in "ada administrator active".
+pub fn standings(owner: TestClient) -> List<Text> {
+  listed = owner.get("/api/people")
+  List.filled_by(listed.int_at("people.size"), i => {
+    name = listed.text_at("people.{i}.email").cut('@').0.lower_ascii()
+    flags = ["is_active", "has_accepted"].map(field => listed.json_at("people.{i}.{field}"))
+    standing = match flags.join(" ") {
+      "true true" => "active"
+      "false true" => "out"
+      "true false" => "active, not accepted"
+      "false false" => "out, not accepted"
+      else => panic("a flag isn't a Bool")
+    }
+
+    "{name} {listed.text_at("people.{i}.role")} {standing}"
+  })
 }
 
 pub fn id_of(name: Str) -> Text {
@@ -149,4 +177,14 @@ pub fn change_lines(shown: Reply) -> List<Text> {
 
     "{shown.text_at("changes.{i}.number")}: {calls.join(" to ")}"
   })
+}
+
+// Expects `work` to store nothing and mail nobody.
+pub fn expect_no_trace<R>(work: fn() -> R) -> R {
+  wait(1m)  // for earlier mail to go
+  (rows, since) = (stored_rows(), checkpoint())
+  outcome = work()
+  expect consistently(20s, () => since.outgoing_calls("MAIL").is_empty())
+  expect stored_rows() == rows
+  outcome
 }
