@@ -1,8 +1,7 @@
 import server/scenarios { anonymous, TestClient }
 import ./scenes { approve_as_read, first_edits, open_desk, submit, with_server }
-import ./surveyed {
-  cover_services, insertion, open_with_plan, propose_plan, rewrite_services, to_pstn,
-}
+import ./support/edit_json { insertion, to_trunk }
+import ./surveyed { cover_services, open_with_plan, propose_plan, rewrite_services }
 
 with scenarios
 
@@ -62,7 +61,9 @@ test "the largest count is exact, and a spreadsheet won't alter or run a range's
     id = submit(
       ada,
       1,
-      insertion("-all", anything, to_pstn) + "," + insertion("uk", "011", to_pstn),
+      insertion("-all", anything, to_trunk("pstn"))
+        + ","
+        + insertion("uk", "011", to_trunk("pstn")),
     )
     expect range_rows(rex, id)[1..] == [
       "{anything}|true|'1{zeros}|0|'{zeros}|unrouted|||trunk pstn|'{zeros}|'-all",

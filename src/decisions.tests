@@ -4,7 +4,8 @@ import ./scenes {
   approve_as_read, change_lines, change_standing, changed_numbers, first_edits, join, log_in,
   open_desk, publish, request_reevaluation, seen_by, status_of, submit, try_submit, with_server,
 }
-import ./surveyed { insertion, open_with_services, range_lines, remove_services }
+import ./support/edit_json { insertion, to_extension }
+import ./surveyed { open_with_services, range_lines, remove_services }
 
 with scenarios
 
@@ -242,7 +243,7 @@ test "a re-evaluated edit follows its rule's name, even to a new rule" {
   with_server(() => {
     (ada, rex) = open_with_services()
     id = submit(ada, 2, remove_services)
-    new_services = insertion("services", "5XX", `"destination":{"extension":"200"}`)
+    new_services = insertion("services", "5XX", to_extension("200"))
     publish(ada, rex, 2, "{remove_services},{new_services}")
 
     expect request_reevaluation(ada, id).status() == 303 and changed_numbers(rex, id).is_empty()

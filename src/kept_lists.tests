@@ -4,15 +4,11 @@ import ./scenes {
   approve_as_read, changed_numbers, first_edits, join, open_desk, request_reevaluation, seen_by,
   submit, with_server,
 }
+import ./surveyed { add_services, remove_services }
 
 with scenarios
 
 const as_it_stood = "This is the list as it stood when the proposal was decided."
-
-const add_services =
-  `{"op":"insert","rule":{"name":"services","pattern":"N11","destination":{"trunk":"pstn"}}}`
-
-const remove_services = `{"op":"remove","name":"services"}`
 
 fn add_number(by: TestClient, number: Str) {
   expect by.post("/api/test-numbers", "\{\"numbers\":[\{\"number\":\"{number}\"}]}").status() == 204

@@ -8,6 +8,7 @@ import ./scenes {
   approve_as_read, change_standing, first_edits, id_of, join, log_in, request_reevaluation, submit,
   try_log_in, try_password, try_preview, try_restore, with_server,
 }
+import ./support/edit_json { insertion, to_trunk }
 
 with scenarios
 
@@ -23,8 +24,7 @@ fn set_up_team(name: Str) -> Customer {
   expect administrator.post("/api/test-numbers", numbers).status() == 204
 
   ids = ["a", "b", "c"].map(suffix => {
-    rule = "\{\"name\":\"{name}-{suffix}\",\"pattern\":\"9XX\",\"destination\":\{\"trunk\":\"{suffix}\"}}"
-    submit(administrator, revision, "\{\"op\":\"insert\",\"rule\":{rule}}")
+    submit(administrator, revision, insertion("{name}-{suffix}", "9XX", to_trunk(suffix)))
   })
 
   expect approve_as_read(reviewer, ids[0]).status() == 303

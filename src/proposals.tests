@@ -3,7 +3,8 @@ import ./scenes {
   approve_as_read, changed_numbers, expect_no_trace, first_edits, join, log_in, open_desk, submit,
   try_preview, try_submit, with_server,
 }
-import ./surveyed { insertion, open_with_plan, open_with_services, range_lines, to_pstn }
+import ./support/edit_json { insertion, to_extension, to_trunk }
+import ./surveyed { open_with_plan, open_with_services, range_lines }
 
 with scenarios
 
@@ -111,11 +112,13 @@ test "a block of numbers in brackets is refused, and nothing is stored or mailed
     patterns = ["4[10-19]", "[10-12]1", "4[20-35]", "9[00-99]", "2[100-199]", "[11]", "[1-53-7]"]
     expect_no_trace(() => {
       for text in patterns {
-        expect_refused_for_brackets(ada, 0, insertion("sales", text, to_pstn))
+        expect_refused_for_brackets(ada, 0, insertion("sales", text, to_trunk("pstn")))
       }
     })
 
-    expect approve_as_read(rex, submit(ada, 0, insertion("sales", "41X", to_pstn))).status() == 303
+    expect approve_as_read(rex, submit(ada, 0, insertion("sales", "41X", to_trunk("pstn"))))
+        .status()
+      == 303
     expect_refused_for_brackets(ada, 1, `{"op":"change","name":"sales","pattern":"4[10-19]"}`)
   })
 }
@@ -132,7 +135,7 @@ test "brackets that cover each digit once stand for one digit" {
       ("[12][12]", 4),
       ("[1-1]", 1),
     ] {
-      shown = try_preview(ada, 0, insertion("sales", text, to_pstn))
+      shown = try_preview(ada, 0, insertion("sales", text, to_trunk("pstn")))
       expect shown.int_at("ranges.size") == 1 and shown.text_at("ranges.0.count") == "{count}"
     }
   })
@@ -142,7 +145,7 @@ test "of several faults, the base is reported first, then `restore`, the bracket
   with_server(() => {
     (ada, _) = open_with_services()
     remove_fax = `{"op":"remove","name":"fax"}`
-    add_sales = insertion("sales", "4[10-19]", `"destination":{"extension":"100"}`)
+    add_sales = insertion("sales", "4[10-19]", to_extension("100"))
     three = "{remove_fax},{add_sales}," + `{"op":"change","name":"sales","pattern":"41X"}`
 
     expect refusal_of(ada, "\"base\":9,\"restore\":1,\"edits\":[{three}]").text_at("message")
@@ -177,7 +180,7 @@ test "a rule's name can have 64 letters, and its case matters" {
       ("Services", 201),
       ("services", 400),
     ] {
-      expect try_submit(ada, 2, insertion(name, "5", to_pstn)).status() == status
+      expect try_submit(ada, 2, insertion(name, "5", to_trunk("pstn"))).status() == status
     }
   })
 }

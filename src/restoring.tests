@@ -4,9 +4,9 @@ import ./scenes {
   add_fax, approve_as_read, await_mail, change_lines, changed_numbers, expect_no_trace, publish,
   request_reevaluation, status_of, submit, try_restore, with_server,
 }
+import ./support/edit_json { insertion, to_trunk }
 import ./surveyed {
-  insertion, national_first, open_with_plan, open_with_services, range_lines, remove_services,
-  to_pstn,
+  national_first, open_with_plan, open_with_services, range_lines, remove_services,
 }
 
 with scenarios
@@ -35,7 +35,7 @@ fn open_at_revision_4() -> (TestClient, TestClient) {
   (ada, rex) = open_at_revision_3()
   edits = `{"op":"remove","name":"services"},`
     + `{"op":"change","name":"national","strip":2,"prepend":"0","destination":{"trunk":"backup"}},`
-    + insertion("local", "9NXXXXXX", "\"strip\":1,{to_pstn}")
+    + insertion("local", "9NXXXXXX", `"strip":1,` + to_trunk("pstn"))
   publish(ada, rex, 3, edits)
   (ada, rex)
 }

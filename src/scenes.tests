@@ -5,6 +5,7 @@ import server/scenarios {
   consistently, mail_relay_address, stored_rows, wait,
 }
 import ./main
+import ./support/edit_json { insertion, to_extension, to_trunk }
 
 pub fn usual_settings() -> List<Text> {
   [
@@ -113,14 +114,13 @@ pub fn open_desk() -> (TestClient, TestClient) {
   (ada, rex)
 }
 
-pub const first_edits: Text =
-  `{"op":"insert","rule":{"name":"emergency","pattern":"911","destination":{"trunk":"psap"}}},`
-    + `{"op":"insert","rule":{"name":"office","pattern":"NXX","destination":{"extension":"100"}}},`
-    + `{"op":"insert","rule":{"name":"uk","pattern":"01144XXXXXXXXXX","strip":3,"prepend":"00",`
-    + `"destination":{"trunk":"world"}}}`
+pub const first_edits: Text = [
+  insertion("emergency", "911", to_trunk("psap")),
+  insertion("office", "NXX", to_extension("100")),
+  insertion("uk", "01144XXXXXXXXXX", `"strip":3,"prepend":"00",` + to_trunk("world")),
+].join(",")
 
-pub const add_fax =
-  `{"op":"insert","rule":{"name":"fax","pattern":"5","destination":{"extension":"5"}}}`
+pub const add_fax: Text = insertion("fax", "5", to_extension("5"))
 
 // `edits` is JSON objects, with commas between them.
 pub fn try_submit(by: TestClient, base: Int, edits: Str, title: Str = "Tidy up") -> Reply {

@@ -2,9 +2,9 @@ import server/scenarios { anonymous, becomes_true, checkpoint, kill, Reply, star
 import ./scenes {
   approve_as_read, changed_numbers, log_in, request_reevaluation, submit, try_preview, with_server,
 }
+import ./support/edit_json { insertion, to_extension, to_trunk }
 import ./surveyed {
-  cover_services, insertion, national_first, open_with_plan, propose_plan, range_lines,
-  rewrite_services,
+  cover_services, national_first, open_with_plan, propose_plan, range_lines, rewrite_services,
 }
 
 with scenarios
@@ -76,9 +76,11 @@ test "ranges and unreachable rules are judged against the proposal's own base" {
 }
 
 fn exchanges(count: Size) -> Text {
-  to_extension = `"destination":{"extension":"200"}`
   List
-    .filled_by(count, i => insertion("e{i}", "91NXX{960 + i}XXXX", to_extension, "emergency"))
+    .filled_by(
+      count,
+      i => insertion("e{i}", "91NXX{960 + i}XXXX", to_extension("200"), "emergency"),
+    )
     .join(",")
 }
 
@@ -90,7 +92,7 @@ test "a large ordinary plan is worked out, and giving up on one changes nothing 
   with_server(() => {
     (ada, rex) = open_with_plan()
     expect approve_as_read(rex, submit(ada, 1, cover_services)).status() == 303
-    to_carrier = `"strip":1,"destination":{"trunk":"carrier"}`
+    to_carrier = `"strip":1,` + to_trunk("carrier")
     areas = List.filled_by(
       800,
       i => insertion("a{200 + i}", "91{200 + i}NXXXXXX", to_carrier, "national"),

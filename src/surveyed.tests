@@ -1,14 +1,7 @@
 // The desk and the proposals that the tests of ranges and previews share.
 import server/scenarios { Reply, TestClient }
 import ./scenes { approve_as_read, join, publish, submit }
-
-// `rest` is the rule's other fields, as JSON.
-pub fn insertion(name: Str, pattern: Str, rest: Str, before: Str = "") -> Text {
-  place = if before.is_empty() { "" } else { ",\"before\":\"{before}\"" }
-  "\{\"op\":\"insert\",\"rule\":\{\"name\":\"{name}\",\"pattern\":\"{pattern}\",{rest}}{place}}"
-}
-
-pub const to_pstn = `"destination":{"trunk":"pstn"}`
+import ./support/edit_json { insertion, to_extension, to_trunk }
 
 // Returns Ada the administrator, Rex the reviewer, and the id of a proposal for revision 1.
 pub fn propose_plan() -> (TestClient, TestClient, Text) {
@@ -16,10 +9,10 @@ pub fn propose_plan() -> (TestClient, TestClient, Text) {
   numbers = `{"numbers":[{"number":"411"},{"number":"911"},{"number":"914152345678"}]}`
   expect ada.post("/api/test-numbers", numbers).status() == 204
   edits = [
-    insertion("emergency", "911", `"destination":{"trunk":"psap"}`),
-    insertion("services", "N11", to_pstn),
-    insertion("premium", "91900NXXXXXX", `"destination":{"extension":"100"}`),
-    insertion("national", "91NXXNXXXXXX", "\"strip\":1,{to_pstn}"),
+    insertion("emergency", "911", to_trunk("psap")),
+    add_services,
+    insertion("premium", "91900NXXXXXX", to_extension("100")),
+    insertion("national", "91NXXNXXXXXX", `"strip":1,` + to_trunk("pstn")),
   ]
 
   (ada, rex, submit(ada, 0, edits.join(",")))
@@ -34,9 +27,9 @@ pub fn open_with_plan() -> (TestClient, TestClient) {
 pub const national_first = `{"op":"move","name":"national","before":"premium"}`
 pub const rewrite_services = `{"op":"change","name":"services","strip":1,"prepend":"4"}`
 
-pub const cover_services: Text = insertion("low", "[2-5]11", to_pstn, "services")
+pub const cover_services: Text = insertion("low", "[2-5]11", to_trunk("pstn"), "services")
   + ","
-  + insertion("high", "[6-8]11", to_pstn, "services")
+  + insertion("high", "[6-8]11", to_trunk("pstn"), "services")
 
 pub fn range_lines(shown: Reply) -> List<Text> {
   List.filled_by(shown.int_at("ranges.size"), i => {
@@ -60,9 +53,10 @@ pub fn open_with_services() -> (TestClient, TestClient) {
   (ada, rex) = (join("ada", "administrator"), join("rex", "reviewer"))
   numbers = `{"numbers":[{"number":"411"},{"number":"911"}]}`
   expect ada.post("/api/test-numbers", numbers).status() == 204
-  publish(ada, rex, 0, insertion("emergency", "911", `"destination":{"trunk":"psap"}`))
-  publish(ada, rex, 1, insertion("services", "N11", to_pstn))
+  publish(ada, rex, 0, insertion("emergency", "911", to_trunk("psap")))
+  publish(ada, rex, 1, add_services)
   (ada, rex)
 }
 
+pub const add_services: Text = insertion("services", "N11", to_trunk("pstn"))
 pub const remove_services = `{"op":"remove","name":"services"}`
