@@ -1,6 +1,7 @@
 import json
 import server/scenarios { anonymous, checkpoint, becomes_true, last_as_reply }
-import ./scenes { join, try_password, with_server }
+import ./support/scenes { with_server }
+import ./support/users { join, try_password }
 
 with scenarios
 
@@ -76,7 +77,7 @@ test "whoever is invited can type their address into each page that asks for it"
     address = "{first.text}.{second.text}@{domain.text}"
     since = checkpoint()
     invitation = json.object().put("email", address).put("role", "reviewer").finish()
-    expect scenes.log_in("owner").post("/api/people", invitation).status() == 201
+    expect users.log_in("owner").post("/api/people", invitation).status() == 201
     expect becomes_true(15m, () => not since.outgoing_calls("MAIL").is_empty())
     code = last_as_reply(since.outgoing_calls("MAIL")).body.cut_text("?code=").1
       else panic("the mail has no link")

@@ -1,4 +1,4 @@
-import ./samples { block_of, numbers_up_to, pattern_of, ShortPattern }
+import ./support/samples { block_of, numbers_up_to, pattern_of, ShortPattern }
 
 fn rewritten(text: Str) -> Text {
   block = block_of(text)

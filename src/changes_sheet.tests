@@ -1,7 +1,10 @@
 import server/scenarios { anonymous, TestClient }
-import ./scenes { approve_as_read, first_edits, open_desk, submit, with_server }
+import ./support/desks {
+  cover_services, first_edits, open_desk, open_with_plan, propose_plan, rewrite_services,
+}
 import ./support/edit_json { insertion, to_trunk }
-import ./surveyed { cover_services, open_with_plan, propose_plan, rewrite_services }
+import ./support/requests { approve_as_read, submit }
+import ./support/scenes { with_server }
 
 with scenarios
 

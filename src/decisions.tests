@@ -1,11 +1,13 @@
 import tasks
 import server/scenarios { anonymous, kill, start }
-import ./scenes {
-  approve_as_read, change_lines, change_standing, changed_numbers, first_edits, join, log_in,
-  open_desk, publish, request_reevaluation, seen_by, status_of, submit, try_submit, with_server,
-}
+import ./support/desks { first_edits, open_desk, open_with_services, remove_services }
 import ./support/edit_json { insertion, to_extension }
-import ./surveyed { open_with_services, range_lines, remove_services }
+import ./support/requests {
+  approve_as_read, change_lines, changed_numbers, publish, range_lines, request_reevaluation,
+  seen_by, status_of, submit, try_submit,
+}
+import ./support/scenes { with_server }
+import ./support/users { change_standing, join, log_in }
 
 with scenarios
 

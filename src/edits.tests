@@ -1,4 +1,4 @@
-import ./samples { pattern_of, trunk_rule }
+import ./support/samples { pattern_of, trunk_rule }
 
 fn named(name: Name) -> Rule { trunk_rule(name, "9XX", "pstn") }
 fn abc() -> List<Rule> { [named("a"), named("b"), named("c")] }

@@ -1,4 +1,4 @@
-import ./samples { pattern_of, trunk_rule }
+import ./support/samples { pattern_of, trunk_rule }
 
 fn changed(base: [Rule], proposed: [Rule]) -> List<Text> {
   numbers = ["0114420", "112", "200", "911"].map(number => TestNumber { number })

@@ -1,9 +1,10 @@
 // What the desk does about someone who has been invited, and hasn't chosen a password yet.
 import server/scenarios { anonymous, Checkpoint, checkpoint, kill, set_peer, start, wait }
-import ./scenes {
-  accept, add_fax, approve_as_read, await_mail, change_standing, first_edits, invite, join, log_in,
-  mailed_code, open_desk, request_reevaluation, standings, submit, try_invite, try_password,
-  with_server,
+import ./support/desks { add_fax, first_edits, open_desk }
+import ./support/requests { approve_as_read, request_reevaluation, submit }
+import ./support/scenes { await_mail, with_server }
+import ./support/users {
+  accept, change_standing, invite, join, log_in, mailed_code, standings, try_invite, try_password,
 }
 
 with scenarios

@@ -1,10 +1,11 @@
 import tasks
 import server/scenarios { kill, start, TestClient }
-import ./scenes {
-  approve_as_read, changed_numbers, first_edits, join, open_desk, request_reevaluation, seen_by,
-  submit, with_server,
+import ./support/desks { add_services, first_edits, open_desk, remove_services }
+import ./support/requests {
+  approve_as_read, changed_numbers, request_reevaluation, seen_by, submit,
 }
-import ./surveyed { add_services, remove_services }
+import ./support/scenes { with_server }
+import ./support/users { join }
 
 with scenarios
 

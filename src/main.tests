@@ -4,11 +4,13 @@ import server/access_test { Customer }
 import server/request_search
 import server/scenarios { anonymous, Reply, TestClient, wait }
 import server/two_worlds
-import ./scenes {
-  approve_as_read, change_standing, first_edits, id_of, join, log_in, request_reevaluation, submit,
-  try_log_in, try_password, try_preview, try_restore, with_server,
-}
+import ./support/desks { first_edits }
 import ./support/edit_json { insertion, to_trunk }
+import ./support/requests {
+  approve_as_read, request_reevaluation, submit, try_preview, try_restore,
+}
+import ./support/scenes { with_server }
+import ./support/users { change_standing, id_of, join, log_in, try_log_in, try_password }
 
 with scenarios
 

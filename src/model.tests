@@ -4,8 +4,9 @@
 import csv
 import json
 import server/scenarios { TestClient, kill, start }
-import ./scenes { join, request_reevaluation, seen_by, try_restore, try_submit, with_server }
-import ./surveyed { range_lines }
+import ./support/requests { range_lines, request_reevaluation, seen_by, try_restore, try_submit }
+import ./support/scenes { with_server }
+import ./support/users { join }
 
 with scenarios
 

@@ -2,10 +2,10 @@ import tasks
 import server/scenarios {
   Checkpoint, checkpoint, consistently, power_loss, set_peer, start, stored_rows, wait,
 }
-import ./scenes {
-  add_fax, approve_as_read, await_mail, change_standing, first_edits, join, open_desk,
-  request_reevaluation, submit, try_submit, with_server,
-}
+import ./support/desks { add_fax, first_edits, open_desk }
+import ./support/requests { approve_as_read, request_reevaluation, submit, try_submit }
+import ./support/scenes { await_mail, with_server }
+import ./support/users { change_standing, join }
 
 with scenarios
 

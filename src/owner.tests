@@ -9,9 +9,10 @@ import server/scenarios {
 import ./access { Role }
 import ./main
 import ./state { database }
-import ./scenes {
+import ./support/scenes { usual_settings, with_server }
+import ./support/users {
   accept, change_standing, id_of, join, log_in, mailed_code, standings, try_invite, try_log_in,
-  try_password, usual_settings, with_server,
+  try_password,
 }
 
 with scenarios

@@ -1,5 +1,6 @@
 import server/scenarios { anonymous, checkpoint, wait }
-import ./scenes { join, mailed_code, try_log_in, try_password, with_server }
+import ./support/scenes { with_server }
+import ./support/users { join, mailed_code, try_log_in, try_password }
 
 with scenarios
 

@@ -1,8 +1,10 @@
 import tasks
 import server/scenarios { anonymous, checkpoint, consistently, wait }
-import ./scenes {
-  change_standing, first_edits, id_of, join, log_in, open_desk, seen_by, submit, try_invite,
-  try_log_in, try_password, with_server,
+import ./support/desks { first_edits, open_desk }
+import ./support/requests { seen_by, submit }
+import ./support/scenes { with_server }
+import ./support/users {
+  change_standing, id_of, join, log_in, try_invite, try_log_in, try_password,
 }
 
 with scenarios
@@ -54,7 +56,7 @@ test "the owner can't make someone else an owner" {
 
 test "someone who is shut out before they accept can't get in by their link" {
   with_server(() => {
-    code = scenes.invite("eve", "reviewer")
+    code = users.invite("eve", "reviewer")
     expect change_standing("eve", "reviewer", is_active: false).status() == 204
     expect try_password(code, "eve+password").status() == 403
     expect try_log_in("eve", "eve+password").status() == 401

@@ -1,7 +1,8 @@
 import server/scenarios { anonymous }
-import ./scenes {
-  add_fax, approve_as_read, first_edits, join, open_desk, request_reevaluation, submit, with_server,
-}
+import ./support/desks { add_fax, first_edits, open_desk }
+import ./support/requests { approve_as_read, request_reevaluation, submit }
+import ./support/scenes { with_server }
+import ./support/users { join }
 
 with scenarios
 

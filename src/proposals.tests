@@ -1,10 +1,11 @@
 import server/scenarios { TestClient, anonymous }
-import ./scenes {
-  approve_as_read, changed_numbers, expect_no_trace, first_edits, join, log_in, open_desk, submit,
-  try_preview, try_submit, with_server,
-}
+import ./support/desks { first_edits, open_desk, open_with_plan, open_with_services }
 import ./support/edit_json { insertion, to_extension, to_trunk }
-import ./surveyed { open_with_plan, open_with_services, range_lines }
+import ./support/requests {
+  approve_as_read, changed_numbers, range_lines, submit, try_preview, try_submit,
+}
+import ./support/scenes { expect_no_trace, with_server }
+import ./support/users { join, log_in }
 
 with scenarios
 

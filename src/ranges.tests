@@ -1,5 +1,5 @@
 import ./routing { route }
-import ./samples { numbers_up_to, pattern_of, short_plan, ShortRule, trunk_rule }
+import ./support/samples { numbers_up_to, pattern_of, short_plan, ShortRule, trunk_rule }
 
 fn ranges_of(base: [Rule], proposed: [Rule]) -> List<Range> {
   var budget = Budget {}

@@ -1,4 +1,4 @@
-import ./samples { numbers_up_to, short_plan, ShortRule, trunk_rule }
+import ./support/samples { numbers_up_to, short_plan, ShortRule, trunk_rule }
 
 fn verdicts(base: [Rule], proposed: [Rule]) -> List<Text> {
   var budget = Budget {}

@@ -1,4 +1,4 @@
-import ./samples { block_of, numbers_up_to, ShortPattern }
+import ./support/samples { block_of, numbers_up_to, ShortPattern }
 
 fn left_of(block: Block, others: [Block]) -> Remainder {
   var left = Remainder.of(block), budget = Budget {}

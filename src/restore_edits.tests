@@ -1,4 +1,4 @@
-import ./samples { trunk_rule }
+import ./support/samples { trunk_rule }
 
 // Each letter is a rule. A capital is the rule of the same name, sent to another trunk.
 fn plan(letters: Str) -> List<Rule> {

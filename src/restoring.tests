@@ -1,13 +1,14 @@
 // Restoring an earlier revision, from the proposal to the decision.
 import server/scenarios { checkpoint, kill, start, TestClient, wait }
-import ./scenes {
-  add_fax, approve_as_read, await_mail, change_lines, changed_numbers, expect_no_trace, publish,
-  request_reevaluation, status_of, submit, try_restore, with_server,
+import ./support/desks {
+  add_fax, national_first, open_with_plan, open_with_services, remove_services,
 }
 import ./support/edit_json { insertion, to_trunk }
-import ./surveyed {
-  national_first, open_with_plan, open_with_services, range_lines, remove_services,
+import ./support/requests {
+  approve_as_read, change_lines, changed_numbers, publish, range_lines, request_reevaluation,
+  status_of, submit, try_restore,
 }
+import ./support/scenes { await_mail, expect_no_trace, with_server }
 
 with scenarios
 

@@ -1,5 +1,7 @@
 import server/scenarios { power_loss, start }
-import ./scenes { approve_as_read, first_edits, open_desk, submit, with_server }
+import ./support/desks { first_edits, open_desk }
+import ./support/requests { approve_as_read, submit }
+import ./support/scenes { with_server }
 
 with scenarios
 

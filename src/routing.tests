@@ -1,4 +1,4 @@
-import ./samples { pattern_of, trunk_rule }
+import ./support/samples { pattern_of, trunk_rule }
 
 test "the first matching rule wins, even over a more exact one" {
   emergency = trunk_rule("emergency", "911", "psap")

@@ -4,7 +4,7 @@ import clock
 import server/members
 import ./edits { Edit }
 import ./proposal { Decision, Verdict }
-import ./samples
+import ./support/samples
 
 // A change by Rex, who had one role as his request began, and has another or the same one now.
 fn change_by_rex(first_role: Role, role: Role) -> Tx {

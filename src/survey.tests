@@ -1,11 +1,13 @@
 import server/scenarios { anonymous, becomes_true, checkpoint, kill, Reply, start, TestClient }
-import ./scenes {
-  approve_as_read, changed_numbers, log_in, request_reevaluation, submit, try_preview, with_server,
+import ./support/desks {
+  cover_services, national_first, open_with_plan, propose_plan, rewrite_services,
 }
 import ./support/edit_json { insertion, to_extension, to_trunk }
-import ./surveyed {
-  cover_services, national_first, open_with_plan, propose_plan, range_lines, rewrite_services,
+import ./support/requests {
+  approve_as_read, changed_numbers, range_lines, request_reevaluation, submit, try_preview,
 }
+import ./support/scenes { with_server }
+import ./support/users { log_in }
 
 with scenarios
 

@@ -1,6 +1,9 @@
 import server/scenarios { TestClient }
-import ./scenes { approve_as_read, request_reevaluation, submit, with_server }
-import ./surveyed { cover_services, national_first, open_with_plan, propose_plan, rewrite_services }
+import ./support/desks {
+  cover_services, national_first, open_with_plan, propose_plan, rewrite_services,
+}
+import ./support/requests { approve_as_read, request_reevaluation, submit }
+import ./support/scenes { with_server }
 
 with scenarios
 

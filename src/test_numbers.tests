@@ -1,5 +1,6 @@
 import server/scenarios { anonymous, kill, start }
-import ./scenes { join, log_in, with_server }
+import ./support/scenes { with_server }
+import ./support/users { join, log_in }
 
 with scenarios
 

@@ -1,7 +1,8 @@
 import tasks
 import server/scenarios
-import ./scenes { submit, try_preview, with_server }
-import ./surveyed { national_first, open_with_plan }
+import ./support/desks { national_first, open_with_plan }
+import ./support/requests { submit, try_preview }
+import ./support/scenes { with_server }
 
 with scenarios
 

@@ -1,8 +1,8 @@
 // Short ways for tests to write rules.
-import ./blocks { Block }
-import ./digits { Number }
-import ./pattern { Pattern }
-import ./routing { Name, Rule }
+import ../blocks { Block }
+import ../digits { Number }
+import ../pattern { Pattern }
+import ../routing { Name, Rule }
 
 pub fn pattern_of(text: Str) -> Pattern { pattern.parse(text) else panic("not a pattern") }
 
