@@ -2,12 +2,12 @@
 import error
 import server/saved_state { Tx }
 import server/store
-import ./access { Role }
 import ./digits { Number }
 import ./edits
 import ./impact { ChangeList, differs, KnownRoutes, Label, TestNumber }
 import ./proposal { Decision, Grounds, Proposal, Refusal, RevisionNumber }
 import ./routing { route, Rule }
+import ./state_rules
 
 pub const max_test_numbers = 10_000
 
@@ -154,16 +154,6 @@ fn State.save_decision(
   @proposals.put(id, Proposal { ..proposal, decision })
 }
 
-fn State.is_evaluated(self, proposal: Proposal) -> Bool {
-  base_rules = @rules_at(proposal.base) else return false
-  (edits.apply(base_rules, proposal.edits) catch _ { return false }) == proposal.rules
-}
-
-fn State.restores_what_it_says(self, proposal: Proposal) -> Bool {
-  revision = proposal.restore else return true
-  revision < proposal.base and @rules_at(revision) == some(proposal.rules)
-}
-
 pub State is saved_state.Stored {
   keeps_members = true
   keeps_jobs = true
@@ -174,158 +164,110 @@ pub State is saved_state.Stored {
     if not is_unchanged { after.test_numbers_version += 1 }
   }
 
+  // This lists the rules by subject, and state_rules.stet has what each one tests, by the same
+  // name. A `proved require` has to stay here, since one in a helper isn't passed on to the routes.
   fn rules(before: State, after: State, edit tx: Tx) {
     // A new table won't compile until it's listed here.
-    State { test_numbers, test_numbers_version, proposals, revisions, kept_lists } = after
+    State { test_numbers, test_numbers_version: _, proposals: _, revisions: _, kept_lists: _ } =
+      after
 
-    // `tx.role` is the role that the request began with, which counts only if they still have it.
-    still_has_role = tx.members.get(tx.user_id)?.role == some(tx.role)
-    is_administrator = still_has_role and tx.role == Role.administrator.rank
-    is_reviewer = still_has_role and tx.role == Role.reviewer.rank
-    works_on_plan = is_administrator or is_reviewer
+    maker = state_rules.Maker.of(tx)
 
-    kept_authorship = tx.keeps_rule(
+    // Proposals
+
+    proposed_by_administrator = tx.keeps_rule(
       "a proposal is made by an administrator, in their own name",
-      proposals.all_changes(before.proposals, (_, earlier, later) => {
-        earlier is not none or is_administrator and later?.author == tx.user_id
-      }),
+      state_rules.proposed_by_administrator(before, after, maker),
     )
-    proved require kept_authorship
+    proved require proposed_by_administrator
 
-    kept_proposals = tx.keeps_rule(
+    proposal_is_fixed = tx.keeps_rule(
       "a proposal is never removed, and keeps its title, author, date, edits and `restore`",
-      proposals.all_changes(before.proposals, (_, earlier, later) => {
-        first = earlier else return true
-        changed = later else return false
-        changed.title == first.title
-          and changed.author == first.author
-          and changed.created_at == first.created_at
-          and changed.edits == first.edits
-          and changed.restore == first.restore
-      }),
+      state_rules.proposal_is_fixed(before, after),
     )
-    proved require kept_proposals
+    proved require proposal_is_fixed
 
-    kept_bases = tx.keeps_rule(
+    base_only_moves_to_current = tx.keeps_rule(
       "an open proposal's base and rules change only as it's re-evaluated against the current revision",
-      proposals.all_changes(before.proposals, (_, earlier, later) => {
-        first = earlier else return true
-        changed = later else return true
-        if changed.base == first.base { return changed.rules == first.rules }
-        changed.base == before.revisions.size() and changed.decision is none and works_on_plan
-      }),
+      state_rules.base_only_moves_to_current(before, after, maker),
     )
-    proved require kept_bases
+    proved require base_only_moves_to_current
 
-    // Otherwise, approving a proposal could undo the revisions that came before it.
-    kept_plans = tx.keeps_rule(
+    rules_follow_from_edits = tx.keeps_rule(
       "a proposal's rules are what its edits make of its base",
-      proposals.all_changes(before.proposals, (_, earlier, later) => {
-        changed = later else return true
-
-        // With the same base, the two rules above keep its edits and its rules as they were.
-        earlier?.base == some(changed.base) or before.is_evaluated(changed)
-      }),
+      state_rules.rules_follow_from_edits(before, after),
     )
-    proved require kept_plans
+    proved require rules_follow_from_edits
 
-    kept_restorations = tx.keeps_rule(
+    restore_is_exact = tx.keeps_rule(
       "a proposal that restores an earlier revision has exactly that revision's rules",
-      proposals.all_changes(before.proposals, (_, earlier, later) => {
-        changed = later else return true
-        earlier?.base == some(changed.base) or before.restores_what_it_says(changed)
-      }),
+      state_rules.restore_is_exact(before, after),
     )
-    proved require kept_restorations
+    proved require restore_is_exact
 
-    kept_deciders = tx.keeps_rule(
+    // Decisions and their lists
+
+    decided_by_reviewer = tx.keeps_rule(
       "a decision is made on a stored proposal by a reviewer, and says who and when",
-      proposals.all_changes(before.proposals, (_, earlier, later) => {
-        decision = later?.decision else return true
-        earlier is not none
-          and is_reviewer
-          and decision.reviewer == tx.user_id
-          and decision.at == tx.now
-      }),
+      state_rules.decided_by_reviewer(before, after, maker, tx.now),
     )
-    proved require kept_deciders
+    proved require decided_by_reviewer
 
-    kept_decisions = tx.keeps_rule(
+    decision_is_final = tx.keeps_rule(
       "a decided proposal never changes",
-      proposals.all_old_rows(before.proposals, earlier => earlier.decision is none),
+      state_rules.decision_is_final(before, after),
     )
-    proved require kept_decisions
+    proved require decision_is_final
 
-    kept_records = tx.keeps_rule(
+    decision_has_list = tx.keeps_rule(
       "a decision is saved with its list",
-      proposals.all_changes(before.proposals, (id, _, later) => {
-        later?.decision is none or kept_lists.has(id) and not before.kept_lists.has(id)
-      }),
+      state_rules.decision_has_list(before, after),
     )
-    proved require kept_records
+    proved require decision_has_list
 
-    kept_lists_fixed = tx.keeps_rule(
+    list_only_comes_with_decision = tx.keeps_rule(
       "a list is only kept as its proposal is decided, and never changes",
-      kept_lists.all_changes(before.kept_lists, (id, earlier, later) => {
-        earlier is none
-          and later?.test_numbers_version == some(test_numbers_version)
-          and before.proposals.get(id)?.decision is none
-          and proposals.get(id)?.decision is not none
-      }),
+      state_rules.list_only_comes_with_decision(before, after),
     )
-    proved require kept_lists_fixed
+    proved require list_only_comes_with_decision
 
-    kept_revisions = tx.keeps_rule(
-      "a revision never changes",
-      revisions.all_old_rows(before.revisions, _ => false),
-    )
-    proved require kept_revisions
+    // Revisions
 
-    kept_approvals = tx.keeps_rule(
+    revision_is_fixed =
+      tx.keeps_rule("a revision never changes", state_rules.revision_is_fixed(before, after))
+    proved require revision_is_fixed
+
+    revision_is_approved = tx.keeps_rule(
       "a new revision is a proposal on the current one, approved by a reviewer who didn't write it",
-      revisions.all_changes(before.revisions, (number, _, added) => {
-        id = added else return false
-        earlier = before.proposals.get(id) else return false
-        later = proposals.get(id) else return false
-        number == before.revisions.size() + 1
-          and earlier.base == before.revisions.size()
-          and earlier.decision is none
-          and later.decision?.verdict == some(:approved)
-          and later.rules == earlier.rules
-          and is_reviewer
-          and tx.user_id != earlier.author
-      }),
+      state_rules.revision_is_approved(before, after, maker),
     )
-    proved require kept_approvals
+    proved require revision_is_approved
 
-    kept_publication = tx.keeps_rule(
+    approval_has_revision = tx.keeps_rule(
       "an approved proposal is the revision after its base",
-      proposals.all_changes(before.proposals, (id, _, later) => {
-        changed = later else return true
-        changed.decision?.verdict != some(:approved) or revisions.get(changed.base + 1) == some(id)
-      }),
+      state_rules.approval_has_revision(before, after),
     )
-    proved require kept_publication
+    proved require approval_has_revision
 
-    kept_test_numbers = tx.keeps_rule(
+    // Test numbers
+
+    numbers_removed_by_reviewer = tx.keeps_rule(
       "only a reviewer removes a test number",
-      test_numbers.all_old_rows(before.test_numbers, _ => is_reviewer),
+      state_rules.numbers_removed_by_reviewer(before, after, maker),
     )
-    proved require kept_test_numbers
+    proved require numbers_removed_by_reviewer
 
-    kept_adders = tx.keeps_rule(
+    numbers_added_by_either_role = tx.keeps_rule(
       "only an administrator or a reviewer adds a test number",
-      test_numbers.all_changes(before.test_numbers, (_, _, _) => works_on_plan),
+      state_rules.numbers_added_by_either_role(before, after, maker),
     )
-    proved require kept_adders
+    proved require numbers_added_by_either_role
 
-    kept_version = tx.keeps_rule(
+    version_follows_numbers = tx.keeps_rule(
       "the test numbers' version goes up whenever they change, and never goes down",
-      test_numbers_version > before.test_numbers_version
-        or test_numbers_version == before.test_numbers_version
-          and test_numbers.all_changes(before.test_numbers, (_, _, _) => false),
+      state_rules.version_follows_numbers(before, after),
     )
-    proved require kept_version
+    proved require version_follows_numbers
 
     tx.guard_rule(
       "there are at most 10,000 test numbers",
@@ -333,29 +275,19 @@ pub State is saved_state.Stored {
       message: "There can be at most 10,000 test numbers.",
     )
 
+    // Proved, but not checked again at each write, which would take too long
+
     // Only tests skip proofs, to break a rule on purpose.
     if not tx.skips_proof {
       proved require if before.is_valid() { after.is_valid() }
       proved require if before.is_valid() { after.follows(before) }
-
-      // Only the desk's own edits, which restore stored patterns, may cover a digit twice.
-      proved require every id: Text {
-        if before.proposals.row(id) is none and proposals.row(id) is some(made) {
-          made.restore is not none or not edits.has_overlap(made.edits)
-        }
-      }
-
-      // A newly kept list is right. This would take too long to check at every write as well.
-      proved require every id: Text {
-        if before.kept_lists.row(id) is none and kept_lists.row(id) is some(list) {
-          proposals.row(id) is some(decided) and before.is_current_list(decided, list)
-        }
-      }
+      proved require state_rules.no_sent_edit_covers_a_digit_twice(before, after)
+      proved require state_rules.newly_kept_lists_are_right(before, after)
     }
   }
 }
 
-// The rules above are about one change. What follows is what they add up to over a desk's history.
+// `State.rules` is about one change. What follows is what it adds up to over a desk's history.
 
 // Revision 0 is empty, and each later one has the rules of the proposal that became it.
 pub spec fn State.plan_at(self, revision: Int) -> [Rule]? {

@@ -5,9 +5,10 @@ import server/members
 import ./edits { Edit }
 import ./proposal { Decision, Verdict }
 import ./support/samples
+import ./access
 
 // A change by Rex, who had one role as his request began, and has another or the same one now.
-fn change_by_rex(first_role: Role, role: Role) -> Tx {
+fn change_by_rex(first_role: access.Role, role: access.Role) -> Tx {
   // A new generator gives him the same id each time.
   with Random = clock.FakeRandom.new() {
     var tx = saved_state.fake_tx("", Moment.epoch(), first_role.rank)
@@ -21,7 +22,7 @@ fn change_by_rex(first_role: Role, role: Role) -> Tx {
 fn rex_id() -> Text { change_by_rex(:reviewer, :reviewer).user_id }
 
 // Returns whether the rules let Rex, in this role, make this edit.
-fn is_allowed(before: State, role: Role, make_edit: fn(edit State)) -> Bool {
+fn is_allowed(before: State, role: access.Role, make_edit: fn(edit State)) -> Bool {
   is_allowed_in(change_by_rex(role, role), before, make_edit)
 }
 
@@ -39,12 +40,12 @@ fn add_test_numbers(edit state: State, count: Int) {
 test "only a reviewer removes a test number" {
   var state = State {}
   add_test_numbers(edit state, 1)
-  role = each(Role.all)
+  role = each(access.Role.all)
   expect is_allowed(state, role, after => after.test_numbers.remove("0")) == (role is :reviewer)
 }
 
 test "only an administrator or a reviewer adds a test number" {
-  role = each(Role.all)
+  role = each(access.Role.all)
   expect is_allowed(State {}, role, after => add_test_numbers(edit after, 1))
     == (role is not :owner)
 }
@@ -81,7 +82,7 @@ fn proposal_by(author: Str, base: RevisionNumber = 0) -> Proposal {
 }
 
 test "a proposal is made by an administrator, in their own name" {
-  (role, author) = (each(Role.all), each(rex_id(), "ada"))
+  (role, author) = (each(access.Role.all), each(rex_id(), "ada"))
   expect is_allowed(State {}, role, after => after.proposals.put("p", proposal_by(author)))
     == (role is :administrator and author == rex_id())
 }
@@ -117,7 +118,7 @@ fn publish(edit state: State, revision: Int) {
 }
 
 test "a new revision takes a reviewer, who isn't the author" {
-  (role, author) = (each(Role.all), each(rex_id(), "ada"))
+  (role, author) = (each(access.Role.all), each(rex_id(), "ada"))
   expect is_allowed(with_proposal(proposal_by(author)), role, after => publish(edit after, 1))
     == (role is :reviewer and author == "ada")
 }
@@ -174,7 +175,7 @@ test "a kept list never changes, and an older decision isn't given one" {
 }
 
 test "an open proposal isn't rewritten or removed" {
-  (open, role) = (proposal_by("ada"), each(Role.all))
+  (open, role) = (proposal_by("ada"), each(access.Role.all))
   rewritten = each(
     Proposal { ..open, title: "Harmless" },
     Proposal { ..open, author: rex_id() },
@@ -189,7 +190,7 @@ test "an open proposal isn't rewritten or removed" {
 }
 
 test "a rejection takes a reviewer, and says who made it and when" {
-  (role, named, delay) = (each(Role.all), each(rex_id(), "sue"), each(0s, 1s))
+  (role, named, delay) = (each(access.Role.all), each(rex_id(), "sue"), each(0s, 1s))
   state = with_proposal(proposal_by("ada"))
   expect is_allowed(
     state,
@@ -199,7 +200,7 @@ test "a rejection takes a reviewer, and says who made it and when" {
 }
 
 test "a proposal doesn't start out decided" {
-  expect not is_allowed(State {}, each(Role.all), after => {
+  expect not is_allowed(State {}, each(access.Role.all), after => {
     after.proposals.put("p", proposal_by(rex_id()))
     decide(edit after, :rejected)
   })
@@ -238,7 +239,7 @@ fn reevaluate(edit state: State, base: RevisionNumber) {
 }
 
 test "an administrator or a reviewer re-evaluates, and only against the current revision" {
-  (role, base) = (each(Role.all), each(1..4))
+  (role, base) = (each(access.Role.all), each(1..4))
   expect is_allowed(two_revisions_later(), role, after => reevaluate(edit after, base))
     == (role is not :owner and base == 2)
 }
@@ -311,14 +312,14 @@ test "a re-evaluation can't give a restoring proposal other rules" {
 }
 
 test "a role that was taken away during a request allows nothing" {
-  (first_role, role) = (each(Role.all), each(Role.all))
+  (first_role, role) = (each(access.Role.all), each(access.Role.all))
   (step, needed) = each(
-    ("propose", Role.administrator),
-    ("re-evaluate", Role.administrator),
-    ("add a number", Role.reviewer),
-    ("remove a number", Role.reviewer),
-    ("approve", Role.reviewer),
-    ("reject", Role.reviewer),
+    ("propose", access.Role.administrator),
+    ("re-evaluate", access.Role.administrator),
+    ("add a number", access.Role.reviewer),
+    ("remove a number", access.Role.reviewer),
+    ("approve", access.Role.reviewer),
+    ("reject", access.Role.reviewer),
   )
 
   var state = if step == "re-evaluate" {
