@@ -56,7 +56,7 @@ fn route_ahead(caller: SignedIn<Text>, request: Request, id: Str) -> KnownRoutes
   if not access.may(caller.role, :decide) { return KnownRoutes.empty() }
   database.read(request, state => {
     proposal = state.proposals.get(id) else return KnownRoutes.empty()
-    base_rules = state.rules_at(proposal.base) else panic("a proposal's base is a revision")
+    base_rules = state.base_rules(proposal)
     KnownRoutes.of(base_rules, proposal.rules, state.test_numbers.all().keys())
   })
 }

@@ -44,7 +44,7 @@ pub fn of(state: State, id: Str) -> Review {
   claim if succeeds { result.is_kept == state.is_list_kept(id) }
 
   proposal = error.found(state.proposals.get(id))
-  base_rules = state.rules_at(proposal.base) else panic("a proposal's base is a revision")
+  base_rules = state.base_rules(proposal)
   kept = if proposal.decision is none { none } else { state.kept_lists.get(id) }
   Review {
     id,

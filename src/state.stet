@@ -62,6 +62,12 @@ pub fn State.rules_at(self, revision: RevisionNumber) -> List<Rule>? {
   (@proposals.get(id) else panic("a revision's proposal is never removed")).rules
 }
 
+pub fn State.base_rules(self, proposal: Proposal) -> List<Rule> {
+  claim @plan_at(proposal.base) == some(result)
+
+  @rules_at(proposal.base) else panic("a proposal's base is a revision")
+}
+
 // The proposal's list against its own base, for the test numbers that are stored now.
 pub fn State.current_list(
   self,
@@ -70,7 +76,7 @@ pub fn State.current_list(
 ) -> ChangeList {
   claim @is_current_list(proposal, result)
 
-  base_rules = @rules_at(proposal.base) else panic("a proposal's base is a revision")
+  base_rules = @base_rules(proposal)
   ChangeList {
     test_numbers_version: @test_numbers_version,
     tested_count: @test_numbers.size(),
