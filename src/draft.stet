@@ -31,7 +31,7 @@ pub fn Draft.of(
     succeeds
       == (state.plan_at(base) is some(plan)
         and edits.after_all(plan, given) is not none
-        and not edits.has_overlap(given))
+        and not edits.spec_covers_a_digit_twice(given))
   }
 
   base_rules = error.check_field("base", state.rules_at(base), "isn't a revision")
@@ -97,7 +97,7 @@ fn Draft.restoring(take base_rules: List<Rule>, target: [Rule]) -> Draft {
 
 fn Draft.editing(take base_rules: List<Rule>, sent: Edits?) -> Draft {
   wanted = error.check_field("edits", sent, "is needed, unless restore is given")
-  refuse_blocks(wanted)
+  refuse_covering_a_digit_twice(wanted)
   rules = edits.apply(base_rules, wanted) catch misfit {
     fail error.bad_request("edits[{misfit.index}]: {misfit.problem.explanation}", code: "bad_edit")
   }
@@ -108,8 +108,8 @@ fn Draft.editing(take base_rules: List<Rule>, sent: Edits?) -> Draft {
 // Whoever writes 4[10-19] probably means 410 to 419. This is only for edits as they're sent, and
 // isn't part of `edits.apply`, which also re-evaluates and restores patterns that are already
 // stored.
-fn refuse_blocks(sent: [Edit]) {
-  claim fails == edits.has_overlap(sent)
+fn refuse_covering_a_digit_twice(sent: [Edit]) {
+  claim fails == edits.spec_covers_a_digit_twice(sent)
 
   for index, wanted in sent {
     if wanted.given_pattern() is some(given) and given.covers_a_digit_twice() {

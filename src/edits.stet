@@ -171,11 +171,11 @@ pub spec fn is_plan(rules: [Rule]) -> Bool {
 }
 
 // One of the edits gives a pattern whose brackets cover a digit twice.
-pub spec fn has_overlap(edits: [Edit]) -> Bool {
+pub spec fn spec_covers_a_digit_twice(edits: [Edit]) -> Bool {
   any wanted in edits {
     match wanted {
-      :insert(insertion) => insertion.rule.pattern.has_overlap()
-      :change(revised) => revised.pattern is some(pattern) and pattern.has_overlap()
+      :insert(insertion) => insertion.rule.pattern.spec_covers_a_digit_twice()
+      :change(revised) => revised.pattern is some(pattern) and pattern.spec_covers_a_digit_twice()
       :remove(_) | :move(_) => false
     }
   }

@@ -108,18 +108,20 @@ fn add_range(edit set: DigitSet, low: u8, high: u8) -> Bool {
   true
 }
 
-// `parse` has to accept such a pattern, since it also reads those that are already stored.
+// This is the check that runs. Its claim compares it with the spec_ functions at the end of this
+// file. `parse` has to accept such a pattern, since it also reads those that are already stored.
 pub fn Pattern.covers_a_digit_twice(self) -> Bool {
-  claim result == @has_overlap()
+  claim result == @spec_covers_a_digit_twice()
 
   var rest = @written.bytes
   while rest.first() is some(symbol) {
-    invariant @has_overlap() == any term in terms(rest) { is_overlapping(term) }
+    invariant @spec_covers_a_digit_twice()
+      == any term in terms(rest) { spec_term_covers_a_digit_twice(term) }
 
     if symbol == '[' {
       (inside, after) = rest[1..].cut(']')
       rest = after else break
-      if parse_brackets(inside) is not none and has_repeat(inside) { return true }
+      if parse_brackets(inside) is not none and pair_covers_a_digit_twice(inside) { return true }
     } else {
       rest = rest[1..]
     }
@@ -128,20 +130,21 @@ pub fn Pattern.covers_a_digit_twice(self) -> Bool {
   false
 }
 
-fn has_repeat(inside: [u8]) -> Bool {
+// `inside` is what's between one pair of brackets.
+fn pair_covers_a_digit_twice(inside: [u8]) -> Bool {
   proved require every i in 0..inside.size { fits(inside, i) }
-  claim result == lists_twice(inside)
+  claim result == spec_pair_covers_a_digit_twice(inside)
 
   var seen: DigitSet = [false; 10], at = 0
   while at < inside.size {
     invariant inside.get(at) != some('-') and inside.get(at - 1) != some('-')
     invariant every d in 0..10 { seen[d] == is_listed_before(inside, at, '0' + d) }
-    invariant every j in 0..at { not repeats(inside, j) }
+    invariant every j in 0..at { not spec_covers_a_digit_twice_at(inside, j) }
 
     last = if inside.get(at + 1) == some('-') { at + 2 } else { at }
     (low, high) = (inside[at], inside[last])
     for digit in low..=high {
-      prove if seen[digit - '0'] { repeats(inside, min(at + 1, last)) }
+      prove if seen[digit - '0'] { spec_covers_a_digit_twice_at(inside, min(at + 1, last)) }
       if seen[digit - '0'] { return true }
     }
 
@@ -219,20 +222,31 @@ spec fn fits(inside: [u8], at: Int) -> Bool {
     }
 }
 
+spec fn is_set_of(set: DigitSet, term: Term) -> Bool {
+  every d in 0..10 { set[d] == allows(term, '0' + d) }
+}
+
+spec fn are_sets_of(sets: [DigitSet], all: [Term]) -> Bool {
+  sets.size == all.size and every i in 0..sets.size { is_set_of(sets[i], all[i]) }
+}
+
+// The spec of covering a digit twice, which never runs.
+
 // Whether one pair of its brackets covers some digit twice, as the 1 and the 0-1 in 4[10-19] do.
-pub spec fn Pattern.has_overlap(self) -> Bool {
-  any term in terms(@written.bytes) { is_overlapping(term) }
+pub spec fn Pattern.spec_covers_a_digit_twice(self) -> Bool {
+  any term in terms(@written.bytes) { spec_term_covers_a_digit_twice(term) }
 }
 
-spec fn is_overlapping(term: Term) -> Bool {
-  is_term(term) and term is :brackets(inside) and lists_twice(inside)
+spec fn spec_term_covers_a_digit_twice(term: Term) -> Bool {
+  is_term(term) and term is :brackets(inside) and spec_pair_covers_a_digit_twice(inside)
 }
 
-spec fn lists_twice(inside: [u8]) -> Bool {
-  any at in 0..inside.size { repeats(inside, at) }
+spec fn spec_pair_covers_a_digit_twice(inside: [u8]) -> Bool {
+  any at in 0..inside.size { spec_covers_a_digit_twice_at(inside, at) }
 }
 
-spec fn repeats(inside: [u8], at: Int) -> Bool {
+// The digit or range at this place covers a digit that an earlier one does too.
+spec fn spec_covers_a_digit_twice_at(inside: [u8], at: Int) -> Bool {
   is_item(inside, at) and any d in 0..10 {
     covers(inside, at, '0' + d) and is_listed_before(inside, at, '0' + d)
   }
@@ -245,12 +259,4 @@ spec fn is_listed_before(inside: [u8], end: Int, digit: Int) -> Bool {
 // A range counts once, by its hyphen, so its two ends aren't items of their own.
 spec fn is_item(inside: [u8], at: Int) -> Bool {
   inside.get(at - 1) != some('-') and inside.get(at + 1) != some('-')
-}
-
-spec fn is_set_of(set: DigitSet, term: Term) -> Bool {
-  every d in 0..10 { set[d] == allows(term, '0' + d) }
-}
-
-spec fn are_sets_of(sets: [DigitSet], all: [Term]) -> Bool {
-  sets.size == all.size and every i in 0..sets.size { is_set_of(sets[i], all[i]) }
 }

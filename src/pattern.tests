@@ -39,20 +39,23 @@ test "a number has to have the pattern's length, and match at every position" {
   expect not is_match("9N[0-1]X", each("920", "92000", "8200", "9100", "9220"))
 }
 
-fn is_overlapped(text: Str) -> Bool {
+fn covers_a_digit_twice(text: Str) -> Bool {
   (parse(text) else panic("not a pattern")).covers_a_digit_twice()
 }
 
-expect is_overlapped(each("[11]", "[1-12]1[01-22]", "[1-22-3]", "[50-9]", "X[0-9]N[1-53-7]"))
-expect not is_overlapped(each("11", "XN", "[1-1]", "[12][12]", "1[1]", "[13-57]", "[9876543210]"))
+expect covers_a_digit_twice(each("[11]", "[1-12]1[01-22]", "[1-22-3]", "[50-9]", "X[0-9]N[1-53-7]"))
 
-test "a block of two-digit numbers is caught, unless it also reads as distinct digits" {
+expect not covers_a_digit_twice(
+  each("11", "XN", "[1-1]", "[12][12]", "1[1]", "[13-57]", "[9876543210]")
+)
+
+test "brackets such as [10-19] cover a digit twice, unless they also read as distinct digits" {
   for first in 10..100 {
     for last in first..100 {
       text = "[{first}-{last}]"
       if parse(text) is none { continue }
       named = 2 + (last / 10 - first % 10 + 1)
-      expect is_overlapped(text) == (matched_digits(text).size < named)
+      expect covers_a_digit_twice(text) == (matched_digits(text).size < named)
     }
   }
 }

@@ -107,7 +107,7 @@ fn expect_refused_for_brackets(by: TestClient, base: Int, edits: Str) {
   }
 }
 
-test "a block of numbers in brackets is refused, and nothing is stored or mailed" {
+test "brackets that cover a digit twice are refused, and nothing is stored or mailed" {
   with_server(() => {
     (ada, rex) = open_desk()
     patterns = ["4[10-19]", "[10-12]1", "4[20-35]", "9[00-99]", "2[100-199]", "[11]", "[1-53-7]"]

@@ -158,7 +158,7 @@ pub fn version_follows_numbers(before: State, after: State) -> Bool {
 pub spec fn no_sent_edit_covers_a_digit_twice(before: State, after: State) -> Bool {
   every id: Text {
     if before.proposals.row(id) is none and after.proposals.row(id) is some(made) {
-      made.restore is not none or not edits.has_overlap(made.edits)
+      made.restore is not none or not edits.spec_covers_a_digit_twice(made.edits)
     }
   }
 }
