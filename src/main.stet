@@ -14,7 +14,7 @@ import server/saved_state
 import server/slots
 import ./access { Role }
 import ./accounts
-import ./changes_sheet
+import ./downloads
 import ./decisions
 import ./desk_page
 import ./impact
@@ -61,7 +61,7 @@ fn add_routes(edit router: http.Router<Text>, site: MailSettings) {
   people.add_routes(edit router)
   desk_page.add_routes(edit router)
   proposal_page.add_routes(edit router)
-  changes_sheet.add_routes(edit router)
+  downloads.add_routes(edit router)
   decisions.add_routes(edit router)
   proposals.add_routes(edit router)
   revisions.add_routes(edit router)

@@ -1,6 +1,7 @@
 // Runs generated histories on the server, and on a plain model that's written from SPEC.md and
-// NOTES.md and shares no code with it. The proofs stop at `review.of`, so this is what checks that
-// the page, the CSV and the JSON each show the right list, and that the ranges follow it.
+// NOTES.md and shares no code with it. Working out a list and its ranges is proved, but writing
+// them out isn't, so this checks that the page, the CSV and the JSON each show the right list, and
+// that the ranges' JSON follows it.
 import csv
 import json
 import server/scenarios { TestClient, kill, start }

@@ -110,8 +110,8 @@ fn restore_note(shown: Review) -> Html {
 }
 
 fn list_note(shown: Review) -> Html {
-  is_kept = shown.is_kept else return ""
-  if is_kept {
+  is_list_kept = shown.is_list_kept else return ""
+  if is_list_kept {
     return "<p>This is the list as it stood when the proposal was decided.</p>"
   }
 

@@ -143,7 +143,7 @@ fn ProposalView.of(state: State, id: Str) -> ProposalView {
     base: found.proposal.base,
     restore: found.proposal.restore,
     test_numbers_version: found.list.test_numbers_version,
-    is_list_kept: found.is_kept,
+    is_list_kept: found.is_list_kept,
     edits: found.proposal.edits,
     rules: found.proposal.rules,
     changes: found.list.changes.map(ChangeView.of),

@@ -8,8 +8,8 @@ import ./state { database, State }
 import ./survey { Survey }
 import ./turns
 
-// `is_kept` is none while it's open, and then says whether `list` was saved with the decision. Any
-// other list is for today's test numbers.
+// `is_list_kept` is none while it's open, and then says whether `list` was saved with the decision.
+// Any other list is for today's test numbers.
 pub data Review {
   id: Text,
   proposal: Proposal,
@@ -17,7 +17,7 @@ pub data Review {
   current_revision: Int,
   base_rules: List<Rule>,
   list: ChangeList,
-  is_kept: Bool?,
+  is_list_kept: Bool?,
 }
 
 pub fn of(state: State, id: Str) -> Review {
@@ -41,7 +41,7 @@ pub fn of(state: State, id: Str) -> Review {
     }
   }
 
-  claim if succeeds { result.is_kept == state.is_list_kept(id) }
+  claim if succeeds { result.is_list_kept == state.is_list_kept(id) }
 
   proposal = error.found(state.proposals.get(id))
   base_rules = state.base_rules(proposal)
@@ -52,7 +52,7 @@ pub fn of(state: State, id: Str) -> Review {
     status: proposal.status(state.current_revision()),
     current_revision: state.current_revision(),
     base_rules,
-    is_kept: proposal.decision.map(_ => kept is not none),
+    is_list_kept: proposal.decision.map(_ => kept is not none),
     list: kept else state.current_list(proposal),
   }
 }
@@ -96,7 +96,7 @@ pub proof fn what_is_approved_was_read(earlier: State, now: State, id: Str, revi
 pub proof fn a_decided_list_stays(earlier: State, now: State, id: Str) {
   require now.follows(earlier)
   claim if of(earlier, id) returns first and of(now, id) returns later {
-    (if first.proposal.decision is not none { later.is_kept == first.is_kept })
-      and if first.is_kept == some(true) { later.list == first.list }
+    (if first.proposal.decision is not none { later.is_list_kept == first.is_list_kept })
+      and if first.is_list_kept == some(true) { later.list == first.list }
   }
 }

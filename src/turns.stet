@@ -12,5 +12,6 @@ pub const options = http.Options { cpu: 10s }
 // Read the list inside `work` too, since that can take as long as the ranges.
 pub fn wait_for<R>(work: fn() -> R fails error.Error) -> R {
   at_once = max(cores.count() - 1, 2)
-  slots.run_when_free("ranges", () => at_once, 20s, work) else fail error.unavailable(code: "busy")
+  slots.run_when_free("lists_and_ranges", () => at_once, 20s, work)
+    else fail error.unavailable(code: "busy")
 }

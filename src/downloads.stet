@@ -12,7 +12,7 @@ import ./turns
 
 pub fn add_routes(edit router: http.Router<Text>) {
   router.with(turns.options, slow => {
-    slow.read("GET /proposals/:id/changes.csv", download)
+    slow.read("GET /proposals/:id/changes.csv", download_list)
     slow.read("GET /proposals/:id/ranges.csv", download_ranges)
   })
 }
@@ -22,16 +22,16 @@ const route_columns: List<Text> = [
   "destination_after", "digits_after", "rule_after",
 ]
 
-const columns: List<Text> = ["number", "label"] + route_columns
+const list_columns: List<Text> = ["number", "label"] + route_columns
 
 const range_columns: List<Text> =
   ["pattern", "is_whole", "count", "tested", "example"] + route_columns
 
-fn download(_: SignedIn<Text>, request: Request, id: Str) -> Response {
-  turns.wait_for(() => database.read(request, state => list_download(state, id)))
+fn download_list(_: SignedIn<Text>, request: Request, id: Str) -> Response {
+  turns.wait_for(() => database.read(request, state => list_csv(state, id)))
 }
 
-fn list_download(state: State, id: Str) -> Response {
+fn list_csv(state: State, id: Str) -> Response {
   claim before sheets.download(name, _) {
     name.ends_with("-not-kept.csv") == (state.is_list_kept(id) == some(false))
   }
@@ -39,8 +39,8 @@ fn list_download(state: State, id: Str) -> Response {
   shown = review.of(state, id)
 
   // `:words` stops a spreadsheet from dropping a number's leading zeros, or running a label.
-  var sheet = csv.Writer.for_people(',', List.filled(columns.size, csv.ColumnFormat.words))
-  sheet.write_row(columns)
+  var sheet = csv.Writer.for_people(',', List.filled(list_columns.size, csv.ColumnFormat.words))
+  sheet.write_row(list_columns)
   for change in shown.list.changes {
     sheet.write_cell(change.tested.number)
     sheet.write_cell(change.tested.label)
@@ -49,7 +49,7 @@ fn list_download(state: State, id: Str) -> Response {
     sheet.end_row()
   }
 
-  warning = if shown.is_kept == some(false) { "-not-kept" } else { "" }
+  warning = if shown.is_list_kept == some(false) { "-not-kept" } else { "" }
   sheets.download("proposal-{id}-revision-{shown.proposal.base}{warning}.csv", sheet)
 }
 
