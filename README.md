@@ -1,68 +1,66 @@
 # Dial Plan Review Desk
 
-An HTTP service where administrators propose edits to a phone system's dial plan. Each proposal has
-a page that lists the stored test numbers whose destination or rewritten digits would change.
-Reviewers are mailed a link to it, can download the list, and approve or reject the proposal. An
-approved proposal becomes the next revision. The page also has every range of numbers that would
-change, stored or not, and every rule that no call would reach.
+A phone system sends each dialed number wherever the first matching rule of its dial plan says, so one
+misplaced rule can send emergency calls to the wrong place. This desk is an HTTP service where every
+change to the plan is reviewed first.
 
-An open proposal's list follows today's test numbers. A decision fixes it: from then on the page, the
-CSV and the JSON give the list as it stood, with its count of test numbers and `test_numbers_version`.
+An administrator proposes edits to a numbered revision of the plan, which is the proposal's base. The
+proposal's page lists the stored test numbers whose destination or rewritten digits would change. It
+also has every range of numbers that would change, stored or not, and every rule that no call would
+reach. Reviewers are mailed a link to the page, can download the list, and approve or reject the
+proposal. An approved proposal becomes the next revision. The desk's owner decides who has each role.
 
-A proposal that was decided by a build from before kept lists still follows today's test numbers. Its
-page says so, its list's CSV has a name that ends in `-not-kept.csv`, and its JSON has `is_list_kept`
-false. That field is true for other decided proposals, and null for open ones.
+## From an empty desk to an approved revision
 
-## Running it
+Run these commands in one shell, from the project's folder. The first ones build the desk and start it
+in a new folder, where it writes its mail to desk.log instead of sending it:
 
     stet build
-    OWNER_EMAIL=owner@example.com OWNER_PASSWORD='a long password' \
-      PUBLIC_URL=http://127.0.0.1:8080 MAIL_FROM=desk@example.com SMTP=log tmp/main
-
-| Setting | Meaning |
-|-|-|
-| `OWNER_EMAIL`, `OWNER_PASSWORD` | The desk's one active owner. The password is only used to make their account, the first time that they're named |
-| `PUBLIC_URL` | The desk's address, for links in mail. Required |
-| `MAIL_FROM` | The address that mail comes from. Required |
-| `SMTP` | A relay's `HOST:PORT`, or `log` to print mail instead of sending it. Required |
-| `SMTP_LOGIN` | `user:password@HOST`, if the relay needs a login |
-| `HOST`, `PORT`, `DATA` | Where it listens and keeps its data: `127.0.0.1`, `8080` and `data` by default |
-| `STET_MEMORY` | Its memory limit, such as `1G`. By default it's the container's, or else all of the machine's memory. See "When the desk is full" |
-| `STET_BEHIND_PROXY` | Set it to `https` when a proxy with TLS is in front |
-
-To hand the desk over, restart it with another `OWNER_EMAIL`. Before it answers any request, it shuts
-out every other owner. They stay in the list of people, and those whom they invited keep their access.
-Naming a former owner makes them the owner again, with the password that they had. If the setting
-names an administrator or a reviewer, or the new account can't be made, the desk says why and refuses
-to start. Then, or if `OWNER_EMAIL` isn't set, nobody's access changes.
-
-## A first proposal
-
-The owner invites an administrator and a reviewer:
-
+    mkdir tmp/example && cd tmp/example
     desk=http://127.0.0.1:8080
+    OWNER_EMAIL=owner@example.com OWNER_PASSWORD='a long password' \
+      PUBLIC_URL=$desk MAIL_FROM=desk@example.com SMTP=log ../main 2>desk.log &
+    curl -s --retry 5 --retry-connrefused $desk/healthz
+
+The owner signs in, and invites Ada as an administrator and Rex as a reviewer:
+
     curl $desk/login -c owner.jar -d 'email=owner@example.com&password=a long password'
     curl $desk/api/people -b owner.jar --json '{"email": "ada@example.com", "role": "administrator"}'
     curl $desk/api/people -b owner.jar --json '{"email": "rex@example.com", "role": "reviewer"}'
 
-Each is mailed a link, where they choose a password. With `SMTP=log`, the links are in the server's
-log. Until they have a password, they're mailed no proposal, and `has_accepted` is false in the list of
-people and in the reply to their invitation. `is_active` only says that they aren't shut out.
+Each is mailed a link to a page where they choose a password. This loop takes the link's code from the
+log, sends that page's form, and signs them in:
 
-Ada then stores some test numbers, and proposes edits to revision 0, which is the empty plan:
+    for name in ada rex; do
+      until code=$(grep -A5 "to \"$name@" desk.log | grep -om1 'code=[0-9a-z]*'); do sleep 1; done
+      curl $desk/password -d "$code&password=a password for $name"
+      curl $desk/login -c $name.jar -d "email=$name@example.com&password=a password for $name"
+    done
 
-    curl $desk/login -c ada.jar -d 'email=ada@example.com&password=her own password'
+Ada stores two test numbers, and proposes two rules on revision 0, which is the empty plan. The reply
+has the proposal's id:
+
     curl $desk/api/test-numbers -b ada.jar --json '{"numbers": [
       {"number": "911", "label": "Emergency"}, {"number": "92345678", "label": "North branch"}]}'
-    curl $desk/api/proposals -b ada.jar --json '{"title": "First rules", "base": 0, "edits": [
+    id=$(curl -s $desk/api/proposals -b ada.jar --json '{"title": "First rules", "base": 0, "edits": [
       {"op": "insert", "rule": {"name": "local", "pattern": "9NXXXXXX", "strip": 1,
         "prepend": "1415", "destination": {"trunk": "pstn"}}},
       {"op": "insert", "before": "local", "rule": {"name": "emergency", "pattern": "911",
-        "destination": {"trunk": "psap"}}}]}'
+        "destination": {"trunk": "psap"}}}]}' | cut -d'"' -f4)
 
-Rex follows the link in his mail, signs in and approves. The proposal is then revision 1:
+Rex is mailed a link to the proposal's page, where he could read the list and press Approve. Here he
+downloads the list, which shows both numbers going from unrouted to their trunks, and then approves:
+
+    curl $desk/proposals/$id/changes.csv -b rex.jar
+    curl $desk/proposals/$id/approve -b rex.jar -d 'base=0&test_numbers_version=1'
+
+The approval's `base` and `test_numbers_version` say which list he read. The page's form fills them in,
+and `GET /api/proposals/:id` has them too. The proposal is now revision 1, which sends the North branch
+to the trunk pstn as 14152345678:
 
     curl $desk/api/revisions/1/numbers/92345678 -b ada.jar
+
+"Restoring an earlier revision" goes on from here. When you've finished, `kill $!` stops the desk.
 
 ## Rules and edits
 
@@ -74,8 +72,6 @@ for 2 to 9, and brackets such as `[2-46]` for 2, 3, 4 or 6.
 Brackets stand for one digit, and never for a block of numbers, so 410 to 419 is `41X`. A pattern in an
 `insert` or a `change` gets 400 if one pair of its brackets covers any digit twice, as `4[10-19]` does
 with `1` and `0-1`. That doesn't catch every block: `[13-57]` is still the one digit 1, 3, 4, 5 or 7.
-Patterns that were stored before this rule keep their text and meaning. Their proposals can be
-re-evaluated and decided, and their revisions restored.
 
 A proposal's edits are made in order. Without `before`, a rule goes last.
 
@@ -86,21 +82,31 @@ A proposal's edits are made in order. Without `before`, a rule goes last.
 | `move` | `name`, and optionally `before` |
 | `change` | `name`, and any of `pattern`, `strip`, `prepend` and `destination` |
 
-## Going back to an earlier revision
+## Lists and decisions
 
-To undo approved changes, send `restore` in place of `edits`. It's the number of a revision earlier
-than `base`, and may be 0. Here Ada previews going back from revision 2 to revision 1, and proposes it:
+An open proposal's list follows today's test numbers. A decision keeps it: from then on the page, the
+CSV and the JSON give the list as it stood, with its count of test numbers and `test_numbers_version`.
+The JSON's `is_list_kept` is null while the proposal is open, and true once its list is kept.
 
-    curl $desk/api/previews -b ada.jar --json '{"base": 2, "restore": 1}'
-    curl $desk/api/proposals -b ada.jar --json '{"title": "Go back", "base": 2, "restore": 1}'
+If another proposal is approved first, an open proposal is out of date. It can't be approved until
+someone has re-evaluated it, which makes the same edits to the current revision.
+
+## Restoring an earlier revision
+
+To restore an earlier revision, send `restore` in place of `edits`. It's the number of a revision
+earlier than `base`, and may be 0. On the desk above, Ada previews restoring the empty plan, and then
+proposes it:
+
+    curl $desk/api/previews -b ada.jar --json '{"base": 1, "restore": 0}'
+    curl $desk/api/proposals -b ada.jar --json '{"title": "Start again", "base": 1, "restore": 0}'
 
 The desk writes the edits, and the proposal is reviewed like any other. Its page says "Restores
-revision 1.", and its JSON has `restore`, which is null for other proposals. Once it's approved,
-revision 3 has just revision 1's rules, in the same order. A request gets 400 if it has both fields or
-neither, if `restore` isn't earlier than `base`, or if that revision has the same rules as the base.
+revision 0.", and its JSON has `restore`, which is null for other proposals. Once it's approved,
+revision 2 has just revision 0's rules. A request gets 400 if it has both fields or neither, if
+`restore` isn't earlier than `base`, or if that revision has the same rules as the base.
 
 If another proposal is approved first, propose the same `restore` on the new revision. Re-evaluating
-keeps the edits, so it's refused unless they still lead back to the restored revision.
+keeps the edits, so it's refused unless they still give the restored revision's rules.
 
 ## Ranges and unreachable rules
 
@@ -161,10 +167,35 @@ cookie from `POST /login`. There are also `/logout`, `/forgot`, `/password` and 
 A plan can have 1,000 rules, a proposal 2,000 edits, and the desk 10,000 test numbers. A number or a
 pattern can have 32 digits, and a request's body 2 MB.
 
-Once a list has been kept, a build from before kept lists refuses to open the data. So does a build
-from before `restore`, once a proposal has used it.
+Until someone who is invited has chosen a password, they're mailed no proposal, and `has_accepted` is
+false in the list of people and in the reply to their invitation. `is_active` only says that they
+aren't shut out.
 
-## When the desk is full
+## Running a desk
+
+`stet build` writes the program as tmp/main, which needs the file stet-tls-… beside it. It reads these
+settings from its environment:
+
+| Setting | Meaning |
+|-|-|
+| `OWNER_EMAIL`, `OWNER_PASSWORD` | The desk's one active owner. The password is only used to make their account, the first time that they're named |
+| `PUBLIC_URL` | The desk's address, for links in mail. Required |
+| `MAIL_FROM` | The address that mail comes from. Required |
+| `SMTP` | A relay's `HOST:PORT`, or `log` to print mail instead of sending it. Required |
+| `SMTP_LOGIN` | `user:password@HOST`, if the relay needs a login |
+| `HOST`, `PORT`, `DATA` | Where it listens and keeps its data: `127.0.0.1`, `8080` and `data` by default |
+| `STET_MEMORY` | Its memory limit, such as `1G`. By default it's the container's, or else all of the machine's memory. See "When the desk is full" |
+| `STET_BEHIND_PROXY` | Set it to `https` when a proxy with TLS is in front |
+
+### Handing it over
+
+To hand the desk over, restart it with another `OWNER_EMAIL`. Before it answers any request, it shuts
+out every other owner. They stay in the list of people, and those whom they invited keep their access.
+Naming a former owner makes them the owner again, with the password that they had. If the setting
+names an administrator or a reviewer, or the new account can't be made, the desk says why and refuses
+to start. Then, or if `OWNER_EMAIL` isn't set, nobody's access changes.
+
+### When the desk is full
 
 Every proposal stays in memory for good, with its edits and its whole plan, even if it's rejected. So
 does every decided proposal's list. The desk is full when these take three quarters of its memory
@@ -185,12 +216,24 @@ A full desk fails in more ways than one:
 - A proposal with a large list, such as 10,000 changed test numbers, may get 503 for its page, its JSON
   and its downloads.
 
-Nothing that was saved is lost. Signing in, the front page, reading the plan and looking up a number
-still work. The log warns when half of the memory is used, and again when it's nearly full.
+Nothing that was saved is lost. Signing in, the front page, reading the plan, looking up a number and
+handing the desk over still work. The log warns when half of the memory is used, and again when it's
+nearly full.
 
 To get going again, restart the desk with a higher limit, such as `STET_MEMORY=1G`, on a machine or in
 a container that has that much. Keep that setting from then on, and send the refused requests again. A
 restart with the same limit doesn't cure it, and nor does rejecting proposals, since none is removed.
+
+## Data from older builds
+
+The desk opens the data that its older builds wrote, with these differences:
+- A proposal that was decided before lists were kept still follows today's test numbers. Its page says
+  so, its list's CSV has a name that ends in `-not-kept.csv`, and its JSON has `is_list_kept` false.
+- A stored pattern whose brackets cover a digit twice keeps its text and meaning. Its proposals can be
+  re-evaluated and decided, and its revisions restored.
+
+Once a list has been kept, a build from before kept lists refuses to open the data. So does a build
+from before `restore`, once a proposal has used it.
 
 ## What's proved, and what's tested
 
