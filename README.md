@@ -187,6 +187,29 @@ settings from its environment:
 | `STET_MEMORY` | Its memory limit, such as `1G`. By default it's the container's, or else all of the machine's memory. See "When the desk is full" |
 | `STET_BEHIND_PROXY` | Set it to `https` when a proxy with TLS is in front |
 
+### Mail
+
+The relay has to offer STARTTLS, even if it's on the same machine. Only on port 465 does the desk use
+TLS from the start instead. For an address that isn't ASCII, the relay also has to offer SMTPUTF8.
+Otherwise that mail doesn't go, and only the log says so: the invitation or the proposal still succeeds.
+
+### Backing up
+
+The data folder is the only record of the revisions, decisions, test numbers and people. To back it up,
+stop the desk, copy the whole folder to a new one, and start the desk again. Keep the copy private, and
+on another machine.
+
+    cp -a data backup
+
+To bring it back, stop the desk, put the copy in the folder's place, and start the desk again:
+
+    mv data data-replaced
+    cp -a backup data
+
+The desk is then as it was when the copy was made, and whatever happened since is lost. That includes
+changes to people's roles, passwords and sessions, so anyone who was shut out since has to be shut out
+again.
+
 ### Handing it over
 
 To hand the desk over, restart it with another `OWNER_EMAIL`. Before it answers any request, it shuts
