@@ -258,116 +258,56 @@ The desk opens the data that its older builds wrote, with these differences:
 Once a list has been kept, a build from before kept lists refuses to open the data. So does a build
 from before `restore`, once a proposal has used it.
 
-## What's proved, and what's tested
+## What's proved, and what's only tested
 
-Proved about patterns, plans and lists:
-- A pattern can be read just when it's well formed and within the limits. It then matches just the
-  numbers of its length whose digits are each allowed by its digit, `X`, `N` or brackets there.
-- The edits that are sent for a proposal or a preview are accepted just when they apply to its base,
-  and no pair of their brackets covers a digit twice. The refusal's status and words are only tested.
-- A number gets the destination and the rewriting of the first rule that matches it, and is unrouted
-  just when none does.
-- Edits are made in order, each does what "Rules and edits" says, and they're refused just when one
-  doesn't apply. Rules that no edit names stay as they were, and in the same order. Names stay
-  unique, and a plan within 1,000 rules. Which edit and reason a refusal gives is only tested.
-- An open proposal's list has exactly the stored test numbers whose destination or rewritten digits differ
-  between its base and its proposed rules. Each comes once, in order, with its label and its routes
-  before and after. Writing that list as a page, CSV or JSON is only tested.
+`stet prove` checks the proofs, and `stet test --scripts` runs the tests. The tests' helpers are in
+src/support, and those of the scripts, which run the built program, are in test/support.
 
-Proved about ranges and unreachable rules, whenever the desk doesn't give up:
-- Every number that would change is in exactly one range, and no other number is in any. A range's
-  count is exactly how many numbers it has, and its example is one of them, with its own routes.
-- A range's `tested` is how many numbers of the list that's shown are in it.
-- The unreachable rules are, in order, just the proposed rules that no number would go by. `is_new`
-  is false just when the base's rule of that name was unreachable too.
-- A proposal's ranges and unreachable rules are for the same two plans as its list.
-- These are only tested: that an example is the lowest, a range's `pattern` and `is_whole`, the
-  ranges' order, when the desk gives up and how soon, and writing any of it as a page, CSV or JSON.
+### Proved
 
-Proved about restoring a revision:
-- For any two plans, the desk's edits turn the base into the other plan, and there are at most 2,000.
-  A rule that's alike in both is at most moved, and only if the alike rules are in different orders.
-- A revision can be restored just when it's earlier than the base and its rules differ from the
-  base's. The base has to exist, and the request can't have `edits` too.
-- These are only tested: the reason that a refusal gives, showing `restore` on the page and in the
-  JSON, and that re-evaluating goes through when the edits still lead back to the revision.
+- **Routing.** A pattern matches just the numbers that its text describes. A number is routed and
+  rewritten by the first rule that matches it, and is unrouted just when none does.
+- **Edits.** Each edit does what "Rules and edits" says, and leaves the other rules as they were.
+  Well-formed edits are accepted just when they apply, and no pair of brackets covers a digit twice.
+- **Lists.** An open proposal's list has exactly the stored test numbers that would change, with their
+  labels and routes. A decision is saved with that list as it then stands, and a kept list never changes.
+- **Ranges.** Unless the desk gives up, each number that would change is in exactly one range, and no
+  other number is in any. The counts, `tested`, the unreachable rules and `is_new` are exact.
+- **Proposals.** Only an administrator can make a proposal, and its rules are what its edits make of its
+  base. It's never removed, it keeps its author and edits, and its base only moves to the current revision.
+- **Decisions.** Only a reviewer can decide, and a decision is final and says who made it. They can
+  approve just when the proposal is open, is somebody else's and has a current base, and they name its
+  latest list. That list shows exactly what the approval does to the test numbers.
+- **Revisions.** Each revision is the one before it with one approved proposal's edits, and never changes.
+- **Restores.** A revision can be restored just when it's earlier than the base and has other rules.
+  Approving the restore gives exactly that revision's rules, in the same order.
+- **Mail.** Making a proposal, or moving its base, queues a notice in the same write for just the
+  reviewers who could decide it. That's checked again before it's sent. The only other mail is password links.
+- **Previews.** A preview stores nothing, and sends no mail.
+- **Access.** Every route needs a sign-in, apart from `/login`, `/forgot`, `/password` and `/healthz`.
+  Only an administrator or a reviewer can add a test number, and only a reviewer can remove one. The
+  routes under `/api/people` never make an owner. A handover shuts out just the other owners, before any
+  request is served.
 
-Proved for every route, including any that's added later, and also checked at every write:
-- Only an administrator can make a proposal, in their own name. It's never removed, and keeps its
-  title, author, date, edits and `restore`.
-- A proposal that restores a revision has exactly that revision's rules. Re-evaluating it is refused
-  if that would give it any others.
-- A proposal's rules are what its edits make of its base. The base only moves to the current
-  revision, and only an administrator or a reviewer can move it.
-- Only a reviewer can approve or reject, and the decision says who and when. A decided proposal
-  never changes, and nor does a revision.
-- A revision is only added when a reviewer who didn't write the proposal approves it while it's open
-  and its base is current. It's then the next revision, with the rules that the proposal had.
-- Only an administrator or a reviewer can add a test number, and only a reviewer can remove one.
-  `test_numbers_version` goes up whenever they change, and never goes down.
-- In each of these, a person needs their role both as their request begins and as it's saved.
-- A decision is saved together with its list. No list is kept at any other time, and a kept list is
-  never changed or removed.
+The proofs rely on the server library's store, sign-in and job queue. Those about accepting edits,
+restores, revisions and what stays true over time assume that the store's rules have held since the desk
+was empty. Where something is said to be accepted or allowed, they show that the desk's own check allows
+it, and a full desk may still refuse it. The limit of 10,000 test numbers is checked at every write.
 
-Proved for every route, but not checked again at each write:
-- No new proposal's edits have brackets that cover a digit twice, unless it restores a revision.
+### Only tested
 
-Proved of a desk's whole history, however many changes it has had:
-- Each revision is the one before it, with one approved proposal's edits.
-- If that proposal restores a revision, the two revisions have the same rules, in the same order.
-- The list that a reviewer approves shows exactly what the approval does to the stored test numbers.
-  The approval names that list by its `base` and `test_numbers_version`.
-- A kept list has exactly the test numbers, stored at the moment of the decision, that the proposal
-  would change from its own base. Their labels and routes, the count and the version are right too.
-- A decided proposal shows its kept list, whatever has happened since. One that was decided by a build
-  from before kept lists has none, so its list follows today's test numbers. The JSON's `is_list_kept`
-  is false, and the list's file name ends in `-not-kept.csv`, in just that case. That its page says so
-  is only tested.
-
-Proved of today's routes and mail:
-- A reviewer can approve a proposal just when it's open, is somebody else's and has a current base,
-  and they send that base and the latest `test_numbers_version`. No other route can approve. That a
-  page's form sends the values of that page's list is only tested.
-- Making a proposal, or moving its base, queues a notice for every active reviewer who has accepted,
-  apart from the author, and for nobody else, in the same write. A notice is only mailed to someone
-  who has just been found to be such a reviewer, while the proposal is open and has that base. The
-  only other mail is a link for choosing a password. That the notice leads back to the right person
-  and proposal, the mail's text, and that it arrives are only tested.
-- A preview only reads the store, and sends no mail. That it's for administrators alone, and has what
-  the proposal would have, is only tested.
-- Only a decision works out a list or ranges without waiting for its turn. How soon a decision is
-  answered in a crowd is only tested, in test/crowded.sh.
-- Every route needs a sign-in, apart from `/login`, `/forgot`, `/password` and `/healthz`. The routes
-  under `/api/people` never give anyone the owner's role. That they're for the owner alone is only
-  tested.
-- The desk serves no request until it has dealt with `OWNER_EMAIL`. That step shuts out every owner
-  but the named one, and nobody else. Finding or adding the named owner is only tested.
-
-The proofs rely on the server library's store, sign-in and job queue. Those about which edits are
-accepted, about restoring and about a desk's history assume that the store's rules have held since the
-desk was empty. Data from an older build is only tested.
-
-Where a rule says that something can be done, the proof shows that the desk's own check allows it. That
-the request then succeeds, and saves just what was sent, is only tested, and a full desk may refuse it.
-The limit of 10,000 test numbers isn't proved, but is checked at every write.
-
-Only tested:
-- The whole desk against a plain model, over generated histories of proposals, restores, decisions,
-  test numbers and crashes. It compares the current plan, each list in its page, its CSV and its
-  JSON, and the ranges' JSON.
-- Reading an older revision, looking up a number in one, and the front page.
-- Mail across outages and crashes, an approval across crashes, several decisions at once, and a
-  decision while the test numbers or the base are changing.
-- Handing the desk over, against a plain model, over generated histories of restarts.
-- Signing in, invitations, who counts as having accepted, shutting someone out, and each route's reply
-  to the wrong role.
-- That the pages' forms take the addresses and comments that the desk does, and that a page explains
-  a refusal in words. The tests imitate a browser, and no real one has been tried.
-- That no reply to a stranger, or to someone who is shut out, depends on the plan, the proposals or
-  the test numbers.
-- The largest sizes, in test/largest.sh and test/largest_restore.sh, plans that are too intricate,
-  with ten requests at once, in test/intricate.sh, and data from older builds, in test/older_data.sh
-  and test/older_patterns.sh.
+- Only tests show that an allowed request succeeds and saves what was sent, and that a refusal has the
+  right status and words. That includes re-evaluating a restore whose edits still give its revision.
+- Writing the pages, their forms, the CSV and the JSON is only tested, as is reading a revision or looking
+  up a number in it. The tests compare the desk with a plain model, over generated histories with crashes.
+- A range's `pattern` and `is_whole`, that its example is the lowest, the ranges' order and when the desk
+  gives up are only tested.
+- Only tests show that a queued notice leads back to the right person and proposal, has the right text,
+  and arrives despite outages and crashes.
+- Signing in, invitations, shutting someone out and finding or adding the named owner are only tested.
+  So is keeping previews to administrators, `/api/people` to the owner, and the desk's data from strangers.
+- Crashes, simultaneous decisions, speed in a crowd, the largest sizes, older builds' data, backups and
+  this page's example are only tested.
 
 A full desk has only been measured by hand. `SMTP_LOGIN` has been tried by hand against a small local
-relay with STARTTLS, but not a hosted one.
+relay, but not a hosted one. The tests imitate a browser, and no real one has been tried.
