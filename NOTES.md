@@ -49,9 +49,8 @@
 - When restoring, two rules are alike only if every field is, and a pattern is compared as it was
   written, so `N` isn't `[2-9]`. A rule that differs is removed and inserted again. If the alike rules
   are in different orders, more of them may be moved than is needed.
-- Re-evaluating makes the same edits to the current revision, and is refused if one of them no longer
-  applies. Edits refer to rules by name, even if another rule has since taken that name. If the base
-  is already current, nothing changes and nobody is mailed.
+- Re-evaluating is refused if an edit no longer applies. Edits refer to rules by name, even if another
+  rule has since taken that name. If the base is already current, nothing changes and nobody is mailed.
 - A restore keeps its edits too, since new ones would silently drop whatever was approved meanwhile.
   Re-evaluating it gets 409 if they would now give other rules, or if the current revision already has
   the restored revision's rules.
@@ -59,9 +58,9 @@
 ### Deciding
 - One reviewer is enough to approve. An author who is later made a reviewer still can't approve their
   own proposal.
-- A proposal can't be withdrawn, but a reviewer can reject it, even if it's out of date. The list
-  that's kept is then against its own base, for the test numbers that are stored as it's saved, which
-  may not be the ones that the reviewer read.
+- A proposal can't be edited or withdrawn, but a reviewer can reject it, even if it's out of date. The
+  list that's kept is then against its own base, for the test numbers that are stored as it's saved,
+  which may not be the ones that the reviewer read.
 - With the largest plan and list, a decision takes about a second. If the proposal is re-evaluated or
   thousands of numbers are added in that second, a rejection may get 422, and has to be sent again.
 
